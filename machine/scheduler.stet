@@ -1,0 +1,86 @@
+// Chooses the thread that issues in each cycle, and times the instructions that are in flight.
+//
+// A thread that's waiting on a word, or for a free slot, isn't here at all. It comes back through
+// launch when it's served, so waiting costs nothing.
+
+import ./slots { Slot, SlotSet, distance, slot_count }
+
+// The number of cycles from an instruction's issue to the earliest issue of the thread's next one.
+// It's at least 2, so that no thread issues twice in a row. The upper limit keeps the wheel in 1
+// MB.
+pub type Latency = Int where 2 <= it <= 65_535
+
+pub type Scheduler {
+  ready: SlotSet,
+  // The scan starts just past the last thread that issued, so that every ready thread gets a turn.
+  scan_start: Slot,
+  // A timing wheel. Each entry has the threads whose instructions complete in one coming cycle.
+  wheel: List<SlotSet>,
+  // The wheel's entry for the current cycle.
+  hand: Size,
+  // How many threads are ready or have an instruction in flight.
+  active: Int,
+} where hand < wheel.size
+
+// Starts with the thread in slot 0 ready.
+pub fn Scheduler.new(longest: Latency) -> Scheduler {
+  var ready = SlotSet.empty()
+  ready.add(0)
+  wheel = List.filled(longest + 1, SlotSet.empty())
+  Scheduler { ready, scan_start: 0, wheel, hand: 0, active: 1 }
+}
+
+// Whether some thread can still issue, now or in a later cycle.
+pub fn Scheduler.has_work(self) -> Bool { @active > 0 }
+
+// Takes the thread that issues in this cycle out of the ready set.
+pub fn Scheduler.pick(edit self) -> Slot? {
+  // A cycle goes unused only when no thread is ready.
+  claim if result is none {
+    every slot in 0..slot_count { not (old @ready).has(slot) }
+  }
+
+  // Only a ready thread issues, and it alone stops being ready.
+  claim if result is some(picked) { (old @ready).has(picked) }
+  claim every slot in 0..slot_count {
+    @ready.has(slot) == ((old @ready).has(slot) and result != slot)
+  }
+
+  // Every thread that's passed over is now nearer to its turn, and ahead of the one that issued.
+  claim if result is some(picked) {
+    every slot in 0..slot_count {
+      if @ready.has(slot) {
+        distance(@scan_start, slot) < distance(old @scan_start, slot)
+          and distance(@scan_start, slot) < distance(@scan_start, picked)
+      }
+    }
+  }
+
+  picked = try @ready.first_from(@scan_start)
+  @ready.remove(picked)
+  @scan_start = (picked + 1) % slot_count
+  @active -= 1
+  picked
+}
+
+// Puts a thread's instruction in flight. The thread is ready again after that many ticks.
+pub fn Scheduler.launch(edit self, slot: Slot, latency: Latency) {
+  require latency < @wheel.size
+
+  @wheel[@entry_after(latency)].add(slot)
+  @active += 1
+}
+
+// Moves on to the next cycle, and readies the threads whose instructions complete in it.
+pub fn Scheduler.tick(edit self) {
+  @hand = @entry_after(1)
+  @ready.add_all(replace(edit @wheel[@hand], SlotSet.empty()))
+}
+
+fn Scheduler.entry_after(self, cycles: Size) -> Size {
+  require cycles <= @wheel.size
+  claim result == (@hand + cycles) % @wheel.size
+
+  entry = @hand + cycles
+  if entry < @wheel.size { entry } else { entry - @wheel.size }
+}
