@@ -1,0 +1,114 @@
+// Memory in which each word is full or empty, and has a queue of the threads that wait on it.
+
+import ./queue { Links, Queue }
+import ./slots { Slot, slot_count }
+
+pub data Word { value: u32, is_full: Bool }
+
+// One queue is enough, because only consumers wait on an empty word and only producers on a full
+// one. A word with waiters never changes state: the access that would change it serves the first of
+// them instead. That also leaves no moment in which a newcomer could jump the queue.
+//
+// A Word's fields are repeated here so that the queue fits in its padding, making eight bytes.
+type Cell { value: u32, is_full: Bool, waiters: Queue }
+
+pub type Memory {
+  cells: List<Cell>,
+  links: Links,
+  // The value that each waiting producer is trying to store.
+  offers: [u32; slot_count],
+}
+
+// With took_and_served, the word was refilled at once by the waiting producer in that slot.
+pub type Consumed = waits | took(u32) | took_and_served(u32, Slot)
+
+// With served, the value went straight to the waiting consumer in that slot.
+pub type Produced = waits | stored | served(Slot)
+
+// The first words are full and hold the input. The rest are empty and hold 0.
+pub fn Memory.new(size: Size, input: [u32]) -> Memory {
+  require input.size <= size
+
+  var cells = List.filled(size, Cell { value: 0, is_full: false, waiters: Queue.empty() })
+  for address, value in input {
+    cells[address] = Cell { value, is_full: true, waiters: Queue.empty() }
+  }
+
+  Memory { cells, links: Links.new(), offers: [0; slot_count] }
+}
+
+pub fn Memory.size(self) -> Size { @cells.size }
+
+pub fn Memory.word(self, address: Size) -> Word {
+  require address < @size()
+
+  Word { value: @cells[address].value, is_full: @cells[address].is_full }
+}
+
+// Replaces a word's value, and leaves its full bit and its waiters alone.
+pub fn Memory.store(edit self, address: Size, value: u32) {
+  require address < @size()
+  claim @word(address) == Word { value, is_full: (old self).word(address).is_full }
+  claim @differs_only_at(address, old self)
+
+  @cells[address].value = value
+}
+
+// Takes the value from a full word, or else queues the thread.
+pub fn Memory.consume(edit self, address: Size, consumer: Slot) -> Consumed {
+  require address < @size()
+  spec before = (old self).word(address)
+
+  claim match result {
+    :waits => not before.is_full and @word(address) == before
+    :took(value) => before == Word { value, is_full: true } and not @word(address).is_full
+    :took_and_served(value, producer) => before == Word { value, is_full: true }
+      and @word(address) == Word { value: @offers[producer], is_full: true }
+  }
+
+  claim @differs_only_at(address, old self) and @offers == old @offers
+
+  edit cell = @cells[address]
+  if not cell.is_full {
+    cell.waiters.push(consumer, edit @links)
+    return :waits
+  }
+
+  if cell.waiters.pop(@links) is some(producer) {
+    return :took_and_served(replace(edit cell.value, @offers[producer]), producer)
+  }
+
+  cell.is_full = false
+  :took(cell.value)
+}
+
+// Puts a value in an empty word, or else queues the thread.
+pub fn Memory.produce(edit self, address: Size, producer: Slot, value: u32) -> Produced {
+  require address < @size()
+  spec before = (old self).word(address)
+
+  claim match result {
+    :waits => before.is_full and @word(address) == before and @offers[producer] == value
+    :stored => not before.is_full and @word(address) == Word { value, is_full: true }
+    :served(_) => not before.is_full and @word(address) == Word { value, is_full: false }
+  }
+
+  claim @differs_only_at(address, old self)
+
+  edit cell = @cells[address]
+  if cell.is_full {
+    @offers[producer] = value
+    cell.waiters.push(producer, edit @links)
+    return :waits
+  }
+
+  cell.value = value
+  if cell.waiters.pop(@links) is some(consumer) { return :served(consumer) }
+  cell.is_full = true
+  :stored
+}
+
+spec fn Memory.differs_only_at(self, address: Int, before: Memory) -> Bool {
+  @cells.size == before.cells.size
+    and every other in 0..@cells.size { other == address or @cells[other] == before.cells[other] }
+}

@@ -1,0 +1,34 @@
+// First-in, first-out queues of waiting threads.
+//
+// A thread waits for one thing at a time, so any number of queues can share one link for each slot.
+// A queue itself is then two bytes, which is small enough for every memory word to have its own.
+
+import ./slots { Slot, slot_count }
+
+const no_slot = slot_count
+
+type Link = u8 where it <= no_slot
+
+// For each thread in a queue, the one behind it.
+pub type Links { next: [Link; slot_count] }
+
+pub fn Links.new() -> Links { Links { next: [no_slot; slot_count] } }
+
+// last only has a meaning while the queue isn't empty.
+pub type Queue { first: Link, last: u8 } where last < slot_count
+
+pub fn Queue.empty() -> Queue { Queue { first: no_slot, last: 0 } }
+
+// Adds a thread at the back. It mustn't be in any queue that shares these links.
+pub fn Queue.push(edit self, slot: Slot, edit links: Links) {
+  links.next[slot] = no_slot
+  if @first == no_slot { @first = u8(slot) } else { links.next[@last] = u8(slot) }
+  @last = u8(slot)
+}
+
+// Removes the thread that has waited longest.
+pub fn Queue.pop(edit self, links: Links) -> Slot? {
+  slot = try Slot.of(@first)
+  @first = links.next[slot]
+  slot
+}
