@@ -1,0 +1,140 @@
+// Turns assembly text into program bytes. Each part of a line is optional:
+//
+//   again: consume r1, [r2 + 16]  ; a comment
+
+import ./format { Instruction, Opcode, Operand, Register, register_count }
+
+// Lines count from 1.
+pub data InvalidLine { line: Int, problem: Problem }
+
+pub type Problem =
+  | unknown_mnemonic(Text)
+  | expected_operands(Size)
+  | bad_register(Text)
+  | bad_number(Text)
+  | bad_address(Text)
+  | bad_label(Text)
+  | repeated_label(Text)
+  | unknown_label(Text)
+
+pub InvalidLine is Shown {
+  fn text(self) -> Text {
+    reason = match @problem {
+      :unknown_mnemonic(word) => "there's no instruction called '{word}'"
+      :expected_operands(count) => "this instruction takes {count.with_noun("operand", "operands")}"
+      :bad_register(word) => "'{word}' isn't a register from r0 to r{register_count - 1}"
+      :bad_number(word) => "'{word}' isn't a number from 0 to {u32.max_value()}"
+      :bad_address(word) => "'{word}' isn't an address in square brackets"
+      :bad_label(word) => "'{word}' isn't a label of letters, digits and underscores"
+      :repeated_label(word) => "the label '{word}' is already defined"
+      :unknown_label(word) => "the label '{word}' isn't defined"
+    }
+
+    "line {@line}: {reason}"
+  }
+}
+
+// Each label's instruction number.
+type Labels = Map<Text, u32>
+
+pub fn assemble(source: Str) -> List<u8> fails InvalidLine {
+  // Labels are collected first, since one can be used before it's defined.
+  var labels = Labels(), statements = List<(Int, Str)>()
+  for index, text in source.lines() {
+    line = index + 1
+    (label, statement) = split_line(text)
+    if label is some(name) {
+      define(edit labels, name, u32(statements.size)) catch problem {
+        fail InvalidLine { line, problem }
+      }
+    }
+
+    if not statement.is_empty() { statements.push((line, statement)) }
+  }
+
+  var code = List<Instruction>()
+  for (line, statement) in statements {
+    instruction = parse_statement(statement, labels) catch problem {
+      fail InvalidLine { line, problem }
+    }
+
+    code.push(instruction)
+  }
+
+  format.encode(code)
+}
+
+// Returns a line's label and its statement, without the comment.
+fn split_line(text: Str) -> (Str?, Str) {
+  (uncommented, _) = text.cut(';')
+  (before, after) = uncommented.cut(':')
+  if after is some(statement) { (before.trim(), statement.trim()) } else { (none, before.trim()) }
+}
+
+fn define(edit labels: Labels, name: Str, pc: u32) fails Problem {
+  if name.is_empty() or not name.bytes.all(c => c.is_letter() or c.is_digit() or c == '_') {
+    fail :bad_label(name)
+  }
+
+  if labels.has(name) { fail :repeated_label(name) }
+  labels[name] = pc
+}
+
+fn parse_statement(statement: Str, labels: Labels) -> Instruction fails Problem {
+  mnemonic = statement.words().first() else panic("blank statements are dropped")
+  opcode =
+    Opcode.all.first_where(each => each.mnemonic == mnemonic) else fail :unknown_mnemonic(mnemonic)
+  rest = statement.trim_prefix(mnemonic)
+  operands: List<Str> = if rest.is_empty() { [] } else { rest.split(',').list() }
+  if operands.size != opcode.operands.size { fail :expected_operands(opcode.operands.size) }
+
+  var instruction = Instruction { opcode }
+  for i, kind in opcode.operands {
+    set_operand(edit instruction, kind, operands[i].trim(), labels)
+  }
+
+  instruction
+}
+
+fn set_operand(edit instruction: Instruction, kind: Operand, text: Str, labels: Labels)
+    fails Problem {
+  match kind {
+    :register_d => instruction.d = parse_register(text)
+    :register_a => instruction.a = parse_register(text)
+    :register_b => instruction.b = parse_register(text)
+    :value => (instruction.b, instruction.immediate) = parse_sum(text)
+    :address => (instruction.a, instruction.immediate) = parse_address(text)
+    :target => instruction.immediate = labels.get(text) else fail :unknown_label(text)
+  }
+}
+
+fn parse_address(text: Str) -> (Register, u32) fails Problem {
+  inside = text.strip_prefix("[")?.strip_suffix("]") else fail :bad_address(text)
+  parse_sum(inside.trim())
+}
+
+// Reads "r1 + 5", "r1" or "5". A missing register is r0, which always holds 0.
+fn parse_sum(text: Str) -> (Register, u32) fails Problem {
+  (before, after) = text.cut('+')
+  if after is some(number) {
+    return (parse_register(before.trim()), parse_number(number.trim()))
+  }
+
+  if text.starts_with("r") { (parse_register(text), 0) } else { (0, parse_number(text)) }
+}
+
+fn parse_register(text: Str) -> Register fails Problem {
+  number = text.strip_prefix("r")?.parse_digits(10) else fail :bad_register(text)
+  Register.of(number) else fail :bad_register(text)
+}
+
+fn parse_number(text: Str) -> u32 fails Problem {
+  parsed = if text.strip_prefix("0x") is some(hex) {
+    hex.parse_digits(16)
+  } else {
+    text.parse_digits(10)
+  }
+
+  number = parsed else fail :bad_number(text)
+  u32.of(number) else fail :bad_number(text)
+}

@@ -1,0 +1,46 @@
+test "each kind of operand goes in its own fields" {
+  expect assemble("halt") == [0, 0, 0, 0, 0, 0, 0, 0]
+  expect assemble("move r1, 0xffffffff") == [1, 1, 0, 0, 255, 255, 255, 255]
+  expect assemble("sub r1, r2, r15") == [3, 1, 2, 15, 0, 0, 0, 0]
+  expect assemble("emit\tr3+258") == [20, 0, 0, 3, 2, 1, 0, 0]
+  expect assemble("consume r1, [ r2 + 16 ]") == [17, 1, 2, 0, 16, 0, 0, 0]
+  expect assemble("produce r1, [7]") == [18, 0, 0, 1, 7, 0, 0, 0]
+}
+
+test "labels count instructions and not lines, and can be used before they're defined" {
+  source = """
+    ; note: this is a comment
+    top:
+      beq r1, r2, end  ; and so is this
+
+    end: jump top
+    """
+
+  expect assemble(source) == [11, 0, 1, 2, 1, 0, 0, 0, 10, 0, 0, 0, 0, 0, 0, 0]
+}
+
+fn complaint(second_line: Str) -> Text {
+  _ = assemble("top: halt\n{second_line}") catch e { return "{e}" }
+  "accepted"
+}
+
+test "a mistake is reported with its line" {
+  expect complaint("wait") == "line 2: there's no instruction called 'wait'"
+  expect complaint("add r1, r2") == "line 2: this instruction takes 3 operands"
+  expect complaint("halt r1") == "line 2: this instruction takes 0 operands"
+  expect complaint("emit r16") == "line 2: 'r16' isn't a register from r0 to r15"
+  expect complaint("emit -1") == "line 2: '-1' isn't a number from 0 to 4294967295"
+  expect complaint("emit 4294967296") == "line 2: '4294967296' isn't a number from 0 to 4294967295"
+  expect complaint("load r1, 5") == "line 2: '5' isn't an address in square brackets"
+  expect complaint("a b: halt") == "line 2: 'a b' isn't a label of letters, digits and underscores"
+  expect complaint("top:") == "line 2: the label 'top' is already defined"
+  expect complaint("jump tip") == "line 2: the label 'tip' isn't defined"
+}
+
+test "any operands are assembled or refused, without a panic" (
+  opcode: Opcode,
+  operands: List<Text>,
+) {
+  bytes = assemble("{opcode.mnemonic} {operands.join(",")}") catch _ { return }
+  expect bytes.size % 8 == 0
+}
