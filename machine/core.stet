@@ -1,0 +1,132 @@
+// The processor's main loop, and what each instruction does.
+//
+// An instruction takes effect in the cycle in which it issues, and its latency only delays its own
+// thread. Every access has the same latency, so accesses reach memory in the order they issued.
+
+import ../program/format { Instruction, Register, register_count }
+import ./memory { Memory }
+import ./report { BadAddress, Cause, Output, Report, SlotUsage, Unfinished }
+import ./scheduler { Latency, Scheduler }
+import ./slots { Slot, slot_count }
+
+// An address has 32 bits.
+pub type WordCount = Int where 0 <= it <= 1 << 32
+
+pub data Config {
+  // The latency of every instruction that doesn't use memory.
+  pipeline_latency: Latency = 4,
+  // The latency of load, store, consume and produce. For one that waits, it starts when it's
+  // served.
+  memory_latency: Latency = 100,
+  memory_words: WordCount = 1 << 16,
+  // With none, a program that never ends runs forever.
+  max_cycles: Size? = none,
+}
+
+type Thread {
+  registers: [u32; register_count] = [0; register_count],
+  pc: Size = 0,
+  usage: SlotUsage = SlotUsage {},
+}
+
+// r0 always holds 0. Undoing a write to it is cheaper than testing for one.
+fn Thread.set(edit self, register: Register, value: u32) {
+  @registers[register] = value
+  @registers[0] = 0
+}
+
+type Core {
+  config: Config,
+  cycle: Int = 0,
+  threads: [Thread; slot_count] = [Thread {}; slot_count],
+  scheduler: Scheduler,
+  memory: Memory,
+  outputs: List<Output> = [],
+}
+
+// Runs code that has passed format.decode.
+pub fn run(code: [Instruction], input: [u32], config: Config) -> Report fails Unfinished {
+  require input.size <= config.memory_words
+
+  var core = Core {
+    config,
+    scheduler: Scheduler.new(max(config.pipeline_latency, config.memory_latency)),
+    memory: Memory.new(config.memory_words, input),
+  }
+
+  core.threads[0].usage.threads = 1
+  core.run_cycles(code) catch cause { fail Unfinished { cause, report: core.into_report() } }
+  core.into_report()
+}
+
+fn Core.run_cycles(edit self, code: [Instruction]) fails Cause {
+  while @scheduler.has_work() {
+    if @config.max_cycles == @cycle { fail :out_of_cycles }
+    if @scheduler.pick() is some(slot) {
+      @issue(slot, code) catch bad {
+        @cycle += 1  // The instruction at fault used this cycle.
+        fail :bad_address(bad)
+      }
+    }
+
+    @scheduler.tick()
+    @cycle += 1
+  }
+}
+
+fn Core.issue(edit self, slot: Slot, code: [Instruction]) fails BadAddress {
+  edit thread = @threads[slot]
+  Instruction { opcode, d, a, b, immediate } = code[thread.pc]
+  thread.pc += 1
+  thread.usage.issued += 1
+  left = thread.registers[a]
+  right = thread.registers[b]
+  value = right +% immediate
+  address = left +% immediate
+
+  // The arms that return decide for themselves when the thread goes on.
+  match opcode {
+    :move => thread.set(d, value)
+    :add => thread.set(d, left +% value)
+    :subtract => thread.set(d, left -% value)
+    :multiply => thread.set(d, left *% value)
+    :bit_and => thread.set(d, left & value)
+    :bit_or => thread.set(d, left | value)
+    :bit_xor => thread.set(d, left ^ value)
+    :shift_left => thread.set(d, left <<% (value % 32))
+    :shift_right => thread.set(d, left >> (value % 32))
+    :jump => thread.pc = immediate
+    :branch_equal => if left == right { thread.pc = immediate }
+    :branch_unequal => if left != right { thread.pc = immediate }
+    :branch_less => if left < right { thread.pc = immediate }
+    :branch_at_least => if left >= right { thread.pc = immediate }
+    :emit => @outputs.push(Output { cycle: @cycle, slot, value })
+    :load => return @load(slot, @checked(slot, address), d)
+    :store => return @store(slot, @checked(slot, address), right)
+    :consume | :produce | :spawn => panic("the core runs only one thread so far")
+    :halt => return
+  }
+
+  @scheduler.launch(slot, @config.pipeline_latency)
+}
+
+fn Core.checked(self, slot: Slot, address: u32) -> u32 fails BadAddress {
+  if address >= @memory.size() { fail BadAddress { slot, pc: @threads[slot].pc - 1, address } }
+  address
+}
+
+fn Core.load(edit self, slot: Slot, address: u32, destination: Register) {
+  @threads[slot].set(destination, @memory.word(address).value)
+  @scheduler.launch(slot, @config.memory_latency)
+}
+
+fn Core.store(edit self, slot: Slot, address: u32, value: u32) {
+  @memory.store(address, value)
+  @scheduler.launch(slot, @config.memory_latency)
+}
+
+fn Core.into_report(take self) -> Report {
+  memory = List.filled_by(@memory.size(), address => @memory.word(address))
+  slots = @threads.map(thread => thread.usage)
+  Report { memory, cycles: @cycle, slots, outputs: take @outputs }
+}

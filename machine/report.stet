@@ -1,0 +1,57 @@
+// What a run gives back: its results, its slot usage, and why it stopped if it didn't finish.
+
+import ./memory { Word }
+import ./slots { Slot }
+
+pub data Report {
+  // What the threads emitted, in order.
+  outputs: List<Output>,
+  // Every word, as the run left it.
+  memory: List<Word>,
+  // The length of the run. Each cycle is one chance to issue an instruction.
+  cycles: Int,
+  // One entry for each thread slot.
+  slots: List<SlotUsage>,
+}
+
+pub data Output { cycle: Int, slot: Slot, value: u32 }
+
+pub data SlotUsage {
+  // How many threads have lived in this slot.
+  threads: Int = 0,
+  // How many instructions they issued.
+  issued: Int = 0,
+  // How many cycles they spent queued on a word or for a free slot.
+  waited: Int = 0,
+}
+
+// The emitted values alone.
+pub fn Report.results(self) -> List<u32> { @outputs.map(output => output.value) }
+
+pub fn Report.used_cycles(self) -> Int { @slots.sum(usage => usage.issued) }
+
+pub fn Report.unused_cycles(self) -> Int { @cycles - @used_cycles() }
+
+// The share of the cycles in which an instruction issued, from 0 to 1.
+pub fn Report.utilization(self) -> F64 {
+  if @cycles == 0 { 0.0 } else { F64(@used_cycles()) / F64(@cycles) }
+}
+
+// A run that ended before every thread had halted, with its report up to that point.
+pub data Unfinished { cause: Cause, report: Report }
+
+pub type Cause = out_of_cycles | bad_address(BadAddress)
+
+pub data BadAddress { slot: Slot, pc: Size, address: u32 }
+
+pub Unfinished is Shown {
+  fn text(self) -> Text {
+    reason: Text = match @cause {
+      :out_of_cycles => "the run reached max_cycles"
+      :bad_address(bad) => "instruction {bad.pc} in slot {bad.slot} used address {bad.address}, "
+        + "but memory_words is {@report.memory.size}"
+    }
+
+    "stopped after {@report.cycles.with_noun("cycle", "cycles")}: {reason}"
+  }
+}

@@ -1,0 +1,79 @@
+import barrel { BadAddress, Config, InputTooLarge, Output, Word }
+import ./helpers { finished, small, unfinished }
+
+fn computed(mnemonic: Str, left: u32, right: u32) -> u32 {
+  operand = each("r2", "{right}")
+  source = "move r1, {left}\nmove r2, {right}\n{mnemonic} r3, r1, {operand}\nemit r3\nhalt"
+  finished(source).results()[0]
+}
+
+test "arithmetic is unsigned, and wraps at 32 bits" {
+  (mnemonic, left, right, expected) = each(
+    ("add", 0xffff_ffff, 3, 2),
+    ("sub", 1, 2, 0xffff_ffff),
+    ("mul", 0x8000_0003, 2, 6),
+    ("and", 0b1100, 0b1010, 0b1000),
+    ("or", 0b1100, 0b1010, 0b1110),
+    ("xor", 0b1100, 0b1010, 0b0110),
+    ("shl", 3, 31, 0x8000_0000),
+    ("shl", 3, 33, 6),
+    ("shr", 0x8000_0000, 31, 1),
+    ("shr", 8, 32, 8),
+  )
+
+  expect computed(mnemonic, u32(left), u32(right)) == expected
+}
+
+// Whether the branch is taken when its first register is less than, equal to and above its second.
+fn taken(mnemonic: Str) -> List<Bool> {
+  [4, 5, 0xffff_ffff].map(left => {
+    source = "move r1, {left}\nmove r2, 5\n{mnemonic} r1, r2, end\nemit 0\nend: halt"
+    finished(source).outputs.is_empty()
+  })
+}
+
+test "branches compare without sign" {
+  expect taken("beq") == [false, true, false]
+  expect taken("bne") == [true, false, true]
+  expect taken("blt") == [true, false, false]
+  expect taken("bge") == [false, true, true]
+}
+
+test "r0 stays 0" {
+  expect finished("move r0, 5\nemit r0\nload r0, [0]\nemit r0\nhalt", [9]).results() == [0, 0]
+}
+
+test "load and store ignore the full bit" {
+  report =
+    finished("load r1, [0]\nstore r1, [7]\nstore r0, [0]\nload r2, [r1 + 2]\nemit r2\nhalt", [5])
+  expect report.results() == [5]
+  expect report.memory[0] == Word { value: 0, is_full: true }
+  expect report.memory[7] == Word { value: 5, is_full: false }
+}
+
+test "a lone thread leaves its latencies unused" {
+  report = finished("move r1, 1\nload r1, [0]\nemit 6\nhalt")
+  expect report.outputs == [Output { cycle: 12, slot: 0, value: 6 }]
+  expect (report.cycles, report.used_cycles(), report.unused_cycles()) == (15, 4, 11)
+  expect report.utilization() == 4.0 / 15.0
+}
+
+test "an address outside memory stops the run, and keeps its results" {
+  stop = unfinished("emit 1\n{each("load", "store")} r1, [8]\nhalt")
+  expect stop.cause == :bad_address(BadAddress { slot: 0, pc: 1, address: 8 })
+  expect stop.report.results() == [1]
+  expect "{stop}"
+    == "stopped after 3 cycles: instruction 1 in slot 0 used address 8, but memory_words is 8"
+}
+
+test "a run may take exactly max_cycles" {
+  expect finished("emit 1\nhalt", config: Config { ..small, max_cycles: 3 }).cycles == 3
+  limit = each(0, 1, 2)
+  stop = unfinished("emit 1\nhalt", config: Config { ..small, max_cycles: limit })
+  expect stop.cause == :out_of_cycles and stop.report.cycles == limit
+}
+
+test "the input has to fit in memory" {
+  expect finished("halt", [1; 8]).memory.all(word => word.is_full)
+  expect finished("halt", [1; 9]) fails InputTooLarge { input_words: 9, memory_words: 8 }
+}
