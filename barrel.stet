@@ -12,16 +12,16 @@ import ./program/assembler
 import ./program/format
 import ./machine/slots
 
-pub type Slot = slots.Slot
-
 pub type Problem = assembler.Problem
 
 pub type Config = core.Config
 pub type Latency = scheduler.Latency
+pub type SlotCount = core.SlotCount
 pub type WordCount = core.WordCount
 
 pub type Report = report.Report
 pub type Output = report.Output
+pub type Slot = slots.Slot
 pub type SlotUsage = report.SlotUsage
 pub type Word = memory.Word
 
@@ -30,6 +30,8 @@ pub type InvalidProgram = format.InvalidProgram
 pub type Unfinished = report.Unfinished
 pub type Cause = report.Cause
 pub type BadAddress = report.BadAddress
+pub type Waiter = report.Waiter
+pub type Need = report.Need
 
 pub data InputTooLarge { input_words: Size, memory_words: Size }
 

@@ -5,14 +5,19 @@
 
 import ../program/format { Instruction, Register, register_count }
 import ./memory { Memory }
-import ./report { BadAddress, Cause, Output, Report, SlotUsage, Unfinished }
+import ./queue { Links, Queue }
+import ./report { BadAddress, Cause, Need, Output, Report, SlotUsage, Unfinished, Waiter }
 import ./scheduler { Latency, Scheduler }
-import ./slots { Slot, slot_count }
+import ./slots { Slot, SlotSet, slot_count }
+
+pub type SlotCount = Int where 1 <= it <= slot_count
 
 // An address has 32 bits.
 pub type WordCount = Int where 0 <= it <= 1 << 32
 
 pub data Config {
+  // How many threads the core can hold at once.
+  thread_slots: SlotCount = slot_count,
   // The latency of every instruction that doesn't use memory.
   pipeline_latency: Latency = 4,
   // The latency of load, store, consume and produce. For one that waits, it starts when it's
@@ -27,6 +32,7 @@ type Thread {
   registers: [u32; register_count] = [0; register_count],
   pc: Size = 0,
   usage: SlotUsage = SlotUsage {},
+  waiting: Waiter? = none,
 }
 
 // r0 always holds 0. Undoing a write to it is cheaper than testing for one.
@@ -39,6 +45,10 @@ type Core {
   config: Config,
   cycle: Int = 0,
   threads: [Thread; slot_count] = [Thread {}; slot_count],
+  free_slots: SlotSet,
+  // The threads whose spawn is waiting. While there are any, no slot is free.
+  spawners: Queue = Queue.empty(),
+  spawner_links: Links = Links.new(),
   scheduler: Scheduler,
   memory: Memory,
   outputs: List<Output> = [],
@@ -48,8 +58,11 @@ type Core {
 pub fn run(code: [Instruction], input: [u32], config: Config) -> Report fails Unfinished {
   require input.size <= config.memory_words
 
+  var free_slots = SlotSet.empty()
+  for slot in 1..config.thread_slots { free_slots.add(slot) }
   var core = Core {
     config,
+    free_slots,
     scheduler: Scheduler.new(max(config.pipeline_latency, config.memory_latency)),
     memory: Memory.new(config.memory_words, input),
   }
@@ -72,6 +85,9 @@ fn Core.run_cycles(edit self, code: [Instruction]) fails Cause {
     @scheduler.tick()
     @cycle += 1
   }
+
+  waiters = @threads.filter_map(thread => thread.waiting)
+  if not waiters.is_empty() { fail :deadlock(waiters) }
 }
 
 fn Core.issue(edit self, slot: Slot, code: [Instruction]) fails BadAddress {
@@ -103,8 +119,9 @@ fn Core.issue(edit self, slot: Slot, code: [Instruction]) fails BadAddress {
     :emit => @outputs.push(Output { cycle: @cycle, slot, value })
     :load => return @load(slot, @checked(slot, address), d)
     :store => return @store(slot, @checked(slot, address), right)
-    :consume | :produce | :spawn => panic("the core runs only one thread so far")
-    :halt => return
+    :consume | :produce => panic("the core doesn't use the full bits yet")
+    :spawn => return @spawn(slot, immediate)
+    :halt => return @halt(slot, code)
   }
 
   @scheduler.launch(slot, @config.pipeline_latency)
@@ -125,8 +142,51 @@ fn Core.store(edit self, slot: Slot, address: u32, value: u32) {
   @scheduler.launch(slot, @config.memory_latency)
 }
 
+fn Core.spawn(edit self, parent: Slot, entry: u32) {
+  child = @free_slots.first_from(0) else {
+    @spawners.push(parent, edit @spawner_links)
+    return @begin_wait(parent, :free_slot)
+  }
+
+  @free_slots.remove(child)
+  @start_child(parent, child, entry)
+}
+
+fn Core.halt(edit self, slot: Slot, code: [Instruction]) {
+  parent = @spawners.pop(@spawner_links) else return @free_slots.add(slot)
+  spawn = code[@end_wait(parent)]
+  @start_child(parent, slot, spawn.immediate)
+}
+
+// The child's delay also covers the halt that may still be in flight in its slot.
+fn Core.start_child(edit self, parent: Slot, child: Slot, entry: u32) {
+  @threads[child].registers = @threads[parent].registers
+  @threads[child].pc = entry
+  @threads[child].usage.threads += 1
+  @scheduler.launch(child, @config.pipeline_latency)
+  @scheduler.launch(parent, @config.pipeline_latency)
+}
+
+fn Core.begin_wait(edit self, slot: Slot, need: Need) {
+  edit thread = @threads[slot]
+  thread.waiting = Waiter { slot, pc: thread.pc - 1, since: @cycle, need }
+}
+
+// Returns the number of the instruction that the thread was waiting in.
+fn Core.end_wait(edit self, slot: Slot) -> Size {
+  edit thread = @threads[slot]
+  waiter = thread.waiting.take() else panic("a thread is served once for each wait")
+  thread.usage.waited += @cycle - waiter.since
+  waiter.pc
+}
+
 fn Core.into_report(take self) -> Report {
+  // A wait that the end of the run cut short counts too.
+  for slot in 0..slot_count {
+    if @threads[slot].waiting is not none { _ = @end_wait(slot) }
+  }
+
   memory = List.filled_by(@memory.size(), address => @memory.word(address))
-  slots = @threads.map(thread => thread.usage)
+  slots = @threads[..@config.thread_slots].map(thread => thread.usage)
   Report { memory, cycles: @cycle, slots, outputs: take @outputs }
 }

@@ -40,7 +40,12 @@ pub fn Report.utilization(self) -> F64 {
 // A run that ended before every thread had halted, with its report up to that point.
 pub data Unfinished { cause: Cause, report: Report }
 
-pub type Cause = out_of_cycles | bad_address(BadAddress)
+pub type Cause = out_of_cycles | bad_address(BadAddress) | deadlock(List<Waiter>)
+
+// A thread that's in a queue, with the instruction that put it there and the cycle when it did.
+pub data Waiter { slot: Slot, pc: Size, since: Int, need: Need }
+
+pub type Need = | free_slot
 
 pub data BadAddress { slot: Slot, pc: Size, address: u32 }
 
@@ -50,6 +55,7 @@ pub Unfinished is Shown {
       :out_of_cycles => "the run reached max_cycles"
       :bad_address(bad) => "instruction {bad.pc} in slot {bad.slot} used address {bad.address}, "
         + "but memory_words is {@report.memory.size}"
+      :deadlock(waiters) => "deadlock, with {waiters.size.with_noun("thread", "threads")} waiting"
     }
 
     "stopped after {@report.cycles.with_noun("cycle", "cycles")}: {reason}"

@@ -16,12 +16,6 @@ pub fn SlotSet.empty() -> SlotSet {
   SlotSet { low: 0, high: 0 }
 }
 
-pub fn SlotSet.full() -> SlotSet {
-  claim every slot in 0..slot_count { result.has(slot) }
-
-  SlotSet { low: ~u64(0), high: ~u64(0) }
-}
-
 pub fn SlotSet.has(self, slot: Slot) -> Bool {
   word = if slot < 64 { @low } else { @high }
   (word >> (slot % 64)) & 1 == 1
