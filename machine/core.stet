@@ -119,7 +119,8 @@ fn Core.issue(edit self, slot: Slot, code: [Instruction]) fails BadAddress {
     :emit => @outputs.push(Output { cycle: @cycle, slot, value })
     :load => return @load(slot, @checked(slot, address), d)
     :store => return @store(slot, @checked(slot, address), right)
-    :consume | :produce => panic("the core doesn't use the full bits yet")
+    :consume => return @consume(slot, @checked(slot, address), d)
+    :produce => return @produce(slot, @checked(slot, address), right, code)
     :spawn => return @spawn(slot, immediate)
     :halt => return @halt(slot, code)
   }
@@ -133,12 +134,42 @@ fn Core.checked(self, slot: Slot, address: u32) -> u32 fails BadAddress {
 }
 
 fn Core.load(edit self, slot: Slot, address: u32, destination: Register) {
-  @threads[slot].set(destination, @memory.word(address).value)
-  @scheduler.launch(slot, @config.memory_latency)
+  @deliver(slot, destination, @memory.word(address).value)
 }
 
 fn Core.store(edit self, slot: Slot, address: u32, value: u32) {
   @memory.store(address, value)
+  @scheduler.launch(slot, @config.memory_latency)
+}
+
+fn Core.consume(edit self, slot: Slot, address: u32, destination: Register) {
+  match @memory.consume(address, slot) {
+    :waits => @begin_wait(slot, :full_word(address))
+    :took(value) => @deliver(slot, destination, value)
+    :took_and_served(value, producer) => {
+      @deliver(slot, destination, value)
+      _ = @end_wait(producer)
+      @scheduler.launch(producer, @config.memory_latency)
+    }
+  }
+}
+
+fn Core.produce(edit self, slot: Slot, address: u32, value: u32, code: [Instruction]) {
+  match @memory.produce(address, slot, value) {
+    :waits => return @begin_wait(slot, :empty_word(address))
+    :stored => {}
+    :served(consumer) => {
+      consume = code[@end_wait(consumer)]
+      @deliver(consumer, consume.d, value)
+    }
+  }
+
+  @scheduler.launch(slot, @config.memory_latency)
+}
+
+// Sends a value from memory back to a thread.
+fn Core.deliver(edit self, slot: Slot, destination: Register, value: u32) {
+  @threads[slot].set(destination, value)
   @scheduler.launch(slot, @config.memory_latency)
 }
 

@@ -45,7 +45,8 @@ pub type Cause = out_of_cycles | bad_address(BadAddress) | deadlock(List<Waiter>
 // A thread that's in a queue, with the instruction that put it there and the cycle when it did.
 pub data Waiter { slot: Slot, pc: Size, since: Int, need: Need }
 
-pub type Need = | free_slot
+// What a spawn, a consume or a produce is waiting for. The number is the word's address.
+pub type Need = free_slot | full_word(u32) | empty_word(u32)
 
 pub data BadAddress { slot: Slot, pc: Size, address: u32 }
 
