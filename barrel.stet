@@ -21,6 +21,7 @@ pub type WordCount = core.WordCount
 
 pub type Report = report.Report
 pub type Output = report.Output
+pub type Issue = report.Issue
 pub type Slot = slots.Slot
 pub type SlotUsage = report.SlotUsage
 pub type Word = memory.Word
@@ -48,10 +49,16 @@ pub fn assemble(source: Str) -> List<u8> fails InvalidLine { assembler.assemble(
 // Memory begins with the input, in full words, and the rest of it is empty.
 pub fn run(program: [u8], input: [u32] = [], config: Config = Config {}) -> Report
     fails InvalidProgram | InputTooLarge | Unfinished {
+  run_traced(program, input, config, _ => {})
+}
+
+// Runs a program as run does, and calls on_issue for each cycle that's used.
+pub fn run_traced(program: [u8], input: [u32], config: Config, on_issue: fn(Issue)) -> Report
+    fails InvalidProgram | InputTooLarge | Unfinished {
   code = format.decode(program)
   if input.size > config.memory_words {
     fail InputTooLarge { input_words: input.size, memory_words: config.memory_words }
   }
 
-  core.run(code, input, config)
+  core.run(code, input, config, on_issue)
 }

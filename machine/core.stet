@@ -6,7 +6,7 @@
 import ../program/format { Instruction, Register, register_count }
 import ./memory { Memory }
 import ./queue { Links, Queue }
-import ./report { BadAddress, Cause, Need, Output, Report, SlotUsage, Unfinished, Waiter }
+import ./report { BadAddress, Cause, Issue, Need, Output, Report, SlotUsage, Unfinished, Waiter }
 import ./scheduler { Latency, Scheduler }
 import ./slots { Slot, SlotSet, slot_count }
 
@@ -55,7 +55,8 @@ type Core {
 }
 
 // Runs code that has passed format.decode.
-pub fn run(code: [Instruction], input: [u32], config: Config) -> Report fails Unfinished {
+pub fn run(code: [Instruction], input: [u32], config: Config, on_issue: fn(Issue)) -> Report
+    fails Unfinished {
   require input.size <= config.memory_words
 
   var free_slots = SlotSet.empty()
@@ -68,14 +69,18 @@ pub fn run(code: [Instruction], input: [u32], config: Config) -> Report fails Un
   }
 
   core.threads[0].usage.threads = 1
-  core.run_cycles(code) catch cause { fail Unfinished { cause, report: core.into_report() } }
+  core.run_cycles(code, on_issue) catch cause {
+    fail Unfinished { cause, report: core.into_report() }
+  }
+
   core.into_report()
 }
 
-fn Core.run_cycles(edit self, code: [Instruction]) fails Cause {
+fn Core.run_cycles(edit self, code: [Instruction], on_issue: fn(Issue)) fails Cause {
   while @scheduler.has_work() {
     if @config.max_cycles == @cycle { fail :out_of_cycles }
     if @scheduler.pick() is some(slot) {
+      on_issue(Issue { cycle: @cycle, slot, pc: @threads[slot].pc })
       @issue(slot, code) catch bad {
         @cycle += 1  // The instruction at fault used this cycle.
         fail :bad_address(bad)

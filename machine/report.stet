@@ -16,6 +16,9 @@ pub data Report {
 
 pub data Output { cycle: Int, slot: Slot, value: u32 }
 
+// One line of a trace: in this cycle, the thread in this slot issued the instruction numbered pc.
+pub data Issue { cycle: Int, slot: Slot, pc: Size }
+
 pub data SlotUsage {
   // How many threads have lived in this slot.
   threads: Int = 0,
