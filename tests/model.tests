@@ -1,0 +1,170 @@
+// A plain version of the machine that README.md describes. It shares only the report's types with
+// the real one: it reads the bytes itself, looks at every slot in every cycle, and keeps all the
+// requests in one list, which it searches from the start.
+
+import barrel { BadAddress, Cause, Config, Issue, Need, Output, Report, SlotUsage, Waiter, Word }
+
+// Everything that a caller can see of a run.
+pub data Outcome { trace: List<Issue>, report: Report, cause: Cause? }
+
+data Thread {
+  is_alive: Bool = false,
+  // None while the thread waits, or if there's no thread.
+  ready_at: Int? = none,
+  pc: Size = 0,
+  registers: [u32; 16] = [0; 16],
+}
+
+data Fields { opcode: u8, d: u8, a: u8, b: u8, immediate: Int }
+
+data Model {
+  program: List<u8>,
+  config: Config,
+  threads: List<Thread>,
+  requests: List<Waiter> = [],
+  trace: List<Issue> = [],
+  report: Report,
+  cause: Cause? = none,
+}
+
+pub fn run(program: [u8], input: [u32], config: Config) -> Outcome {
+  var memory = input.map(value => Word { value, is_full: true })
+  memory.grow_to(config.memory_words, Word { value: 0, is_full: false })
+  slots = List.filled(config.thread_slots, SlotUsage {})
+  threads = List.filled(config.thread_slots, Thread {})
+  var model = Model {
+    program,
+    config,
+    threads,
+    report: Report { outputs: [], memory, cycles: 0, slots },
+  }
+
+  model.threads[0] = Thread { is_alive: true, ready_at: 0 }
+  model.report.slots[0].threads = 1
+  while model.cause is none and model.threads.any(thread => thread.is_alive) { model.step() }
+  Outcome { trace: model.trace, report: model.report, cause: model.cause }
+}
+
+fn Model.step(edit self) {
+  if @threads.all(thread => thread.ready_at is none) {
+    @cause = :deadlock(@requests.sorted_by(request => request.slot))
+  } else if @config.max_cycles == @report.cycles {
+    @cause = :out_of_cycles
+  } else {
+    if @next_ready() is some(slot) { @issue(slot) }
+    while @requests.find_where(request => @is_met(request.need)) is some(oldest) {
+      @serve(@requests.remove(oldest))
+    }
+
+    for request in @requests { @report.slots[request.slot].waited += 1 }
+    @report.cycles += 1
+  }
+}
+
+fn Model.next_ready(self) -> Int? {
+  start = if @trace.last() is some(issue) { issue.slot + 1 } else { 0 }
+  for step in 0..@threads.size {
+    slot = (start + step) % @threads.size
+    if @threads[slot].ready_at is some(cycle) and cycle <= @report.cycles { return slot }
+  }
+
+  none
+}
+
+fn Model.fetch(self, pc: Size) -> Fields {
+  bytes = @program[pc * 8..]
+  Fields { opcode: bytes[0], d: bytes[1], a: bytes[2], b: bytes[3], immediate: bytes.load_le32(4) }
+}
+
+fn Model.write(edit self, slot: Int, register: u8, value: i128) {
+  if register != 0 { @threads[slot].registers[register] = u32.wrap(value) }
+}
+
+fn Model.issue(edit self, slot: Int) {
+  cycle = @report.cycles
+  pc = @threads[slot].pc
+  Fields { opcode, d, a, b, immediate } = @fetch(pc)
+  left = i128(@threads[slot].registers[a])
+  right = i128(@threads[slot].registers[b])
+  value = u32.wrap(right + immediate)
+  address = u32.wrap(left + immediate)
+  uses_memory = opcode is 15..=18
+  latency = if uses_memory { @config.memory_latency } else { @config.pipeline_latency }
+
+  @trace.push(Issue { cycle, slot, pc })
+  @report.slots[slot].issued += 1
+  @threads[slot].pc += 1
+  @threads[slot].ready_at = cycle + latency
+  if uses_memory and address >= @config.memory_words {
+    @cause = :bad_address(BadAddress { slot, pc, address })
+    return
+  }
+
+  match opcode {
+    0 => @threads[slot] = Thread {}
+    1..=9 => @write(slot, d, arithmetic(opcode, left, value))
+    10..=14 => if [true, left == right, left != right, left < right, left >= right][opcode - 10] {
+      @threads[slot].pc = immediate
+    }
+    15 => @write(slot, d, @report.memory[address].value)
+    16 => @report.memory[address].value = u32(right)
+    17 => @request(slot, pc, :full_word(address))
+    18 => @request(slot, pc, :empty_word(address))
+    19 => @request(slot, pc, :free_slot)
+    20 => @report.outputs.push(Output { cycle, slot, value })
+    else => panic("the model is only given valid programs")
+  }
+}
+
+fn arithmetic(opcode: u8, left: i128, right: i128) -> i128 {
+  match opcode {
+    1 => right
+    2 => left + right
+    3 => left - right
+    4 => left * right
+    5 => left & right
+    6 => left | right
+    7 => left ^ right
+    8 => left * Int(2).pow(Int(right % 32))
+    else => left / Int(2).pow(Int(right % 32))
+  }
+}
+
+fn Model.request(edit self, slot: Int, pc: Size, need: Need) {
+  @threads[slot].ready_at = none
+  @requests.push(Waiter { slot, pc, since: @report.cycles, need })
+}
+
+fn Model.is_met(self, need: Need) -> Bool {
+  match need {
+    :full_word(address) => @report.memory[address].is_full
+    :empty_word(address) => not @report.memory[address].is_full
+    :free_slot => @threads.any(thread => not thread.is_alive)
+  }
+}
+
+fn Model.serve(edit self, request: Waiter) {
+  slot = request.slot
+  fields = @fetch(request.pc)
+  latency = if request.need is :free_slot {
+    @config.pipeline_latency
+  } else {
+    @config.memory_latency
+  }
+
+  @threads[slot].ready_at = @report.cycles + latency
+  match request.need {
+    :full_word(address) => {
+      @write(slot, fields.d, @report.memory[address].value)
+      @report.memory[address].is_full = false
+    }
+    :empty_word(address) => {
+      @report.memory[address] = Word { value: @threads[slot].registers[fields.b], is_full: true }
+    }
+    :free_slot => {
+      child = @threads.find_where(thread => not thread.is_alive) else panic("the need was met")
+      @threads[child] = Thread { ..@threads[slot], pc: fields.immediate }
+      @report.slots[child].threads += 1
+    }
+  }
+}

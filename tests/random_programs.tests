@@ -1,0 +1,84 @@
+// Runs random programs on the real machine and on the plain model, and compares every cycle.
+
+import barrel { Config, Issue, Unfinished }
+import random { Rng }
+import ./model { Outcome }
+
+fn run(program: [u8], input: [u32], config: Config) -> Outcome {
+  var trace = List<Issue>()
+  report = barrel.run_traced(
+    program,
+    input,
+    config,
+    issue => trace.push(issue),
+  ) catch Unfinished(stop) {
+    return Outcome { trace, report: stop.report, cause: stop.cause }
+  }
+
+  Outcome { trace, report, cause: none }
+}
+
+// Leans toward consume, produce and spawn, and toward a few words, so that threads often meet.
+fn random_program(edit rng: Rng) -> List<u8> {
+  // Each program uses only some opcodes. With all of them, threads deadlock before many can halt.
+  palette = List.filled_by(1 + rng.below(12), _ => if rng.chance(0.3) {
+    17 + rng.below(3)
+  } else {
+    rng.below(21)
+  })
+
+  size = 2 + rng.below(24)
+  var bytes = List<u8>()
+
+  // Half begin with "spawn 2" and "jump 0", which keeps refilling the core as threads halt.
+  if rng.chance(0.5) {
+    bytes.extend([19, 0, 0, 0, 2, 0, 0, 0, 10, 0, 0, 0, 0, 0, 0, 0])
+  }
+
+  for _ in 0..size {
+    opcode = u8(palette[rng.below(palette.size)])
+    has_fixed_address = opcode is 15..=18 and rng.chance(0.95)
+    a = if has_fixed_address { 0 } else { rng.below(4) * 5 }
+    bytes.extend([opcode, u8(rng.below(4) * 5), u8(a), u8(rng.below(4) * 5)])
+    immediate = match opcode {
+      10..=14 | 19 => rng.below(size)
+      15..=18 => rng.below(2)
+      else => rng.below(1 << rng.below(33))
+    }
+
+    bytes.put_le32(u32(immediate))
+  }
+
+  // It ends with a halt, or a jump to the start.
+  bytes.put_le64(if rng.chance(0.5) { 0 } else { 10 })
+  bytes
+}
+
+fn compare(seed: Int) -> Outcome {
+  var rng = random.new(seed)
+  program = random_program(edit rng)
+  input = List.filled_by(rng.below(3), _ => u32.wrap(rng.next()))
+  config = Config {
+    thread_slots: [1, 2, 3, 8, 64, 65, 100, 128][rng.below(8)],
+    pipeline_latency: 2 + rng.below(1 << rng.below(4)),
+    memory_latency: 2 + rng.below(1 << rng.below(10)),
+    memory_words: 4,
+    max_cycles: rng.below(1500),
+  }
+
+  outcome = run(program, input, config)
+  expect outcome == model.run(program, input, config)
+  outcome
+}
+
+test "the machine agrees with the model" (seed: Int) { _ = compare(seed) }
+
+test "they agree on programs that end in every way, and that fill the core" {
+  set_time_limit(120s)
+  outcomes = List.filled_by(1000, seed => compare(seed))
+  expect outcomes.any(outcome => outcome.cause is none)
+  expect outcomes.any(outcome => outcome.cause is some(:out_of_cycles))
+  expect outcomes.any(outcome => outcome.cause is some(:bad_address(_)))
+  expect outcomes.any(outcome => outcome.cause is some(:deadlock(waiters)) and waiters.size == 128)
+  expect outcomes.any(outcome => outcome.report.slots.get(127) is some(last) and last.threads > 1)
+}
