@@ -50,7 +50,8 @@ const exit_pcs = [16, 17, 25]
 
 data Run { config: Config, trace: List<Issue>, report: Report }
 
-fn traced(pairs: Pairs, seed: u32, config: Config) -> Run {
+fn traced(pairs: Pairs, seed: u32, pipeline_latency: Int, memory_latency: Int) -> Run {
+  config = Config { pipeline_latency, memory_latency, memory_words: 2, max_cycles: 200_000 }
   var trace = List<Issue>()
   report =
     barrel.run_traced(barrel.assemble(source(pairs, seed)), [], config, issue => trace.push(issue))
@@ -119,18 +120,13 @@ test "the rules hold for a few threads" (
   pipeline_latency: ShortLatency,
   memory_latency: ShortLatency,
 ) {
-  run = traced(pairs, seed, Config { pipeline_latency, memory_latency, memory_words: 2 })
+  run = traced(pairs, seed, pipeline_latency, memory_latency)
   run.check_values(pairs)
   run.check_timing()
 }
 
 test "the rules hold for 127 threads" {
-  run = traced(63, 1, Config {
-    pipeline_latency: each(2, 150),
-    memory_latency: each(2, 100),
-    memory_words: 2,
-  })
-
+  run = traced(63, 1, each(2, 150), each(2, 100))
   run.check_values(63)
   run.check_timing()
 }
