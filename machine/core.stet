@@ -77,14 +77,17 @@ pub fn run(code: [Instruction], input: [u32], config: Config, on_issue: fn(Issue
 }
 
 fn Core.run_cycles(edit self, code: [Instruction], on_issue: fn(Issue)) fails Cause {
+  max_cycles = @config.max_cycles else Int.max_value()
   while @scheduler.has_work() {
-    if @config.max_cycles == @cycle { fail :out_of_cycles }
+    if @cycle == max_cycles { fail :out_of_cycles }
     if @scheduler.pick() is some(slot) {
       on_issue(Issue { cycle: @cycle, slot, pc: @threads[slot].pc })
       @issue(slot, code) catch bad {
         @cycle += 1  // The instruction at fault used this cycle.
         fail :bad_address(bad)
       }
+    } else {
+      @cycle += @scheduler.skip_quiet_cycles(max_cycles - @cycle - 1)
     }
 
     @scheduler.tick()

@@ -77,6 +77,17 @@ pub fn Scheduler.tick(edit self) {
   @ready.add_all(replace(edit @wheel[@hand], SlotSet.empty()))
 }
 
+// Does the work of many ticks at once. It stops after limit of them, or just before one that would
+// ready a thread, and returns how many it skipped.
+pub fn Scheduler.skip_quiet_cycles(edit self, limit: Int) -> Size {
+  require limit >= 0
+
+  coming = @wheel[@hand + 1..].first_items(limit)
+  skipped = coming.find_where(entry => not entry.is_empty()) else coming.size
+  @hand += skipped
+  skipped
+}
+
 fn Scheduler.entry_after(self, cycles: Size) -> Size {
   require cycles <= @wheel.size
   claim result == (@hand + cycles) % @wheel.size

@@ -30,3 +30,11 @@ test "there's work until the last thread issues and isn't relaunched" {
   scheduler.launch(9, 2)
   expect scheduler.has_work()
 }
+
+test "skipping stops at its limit, and short of a completion" {
+  var scheduler = Scheduler.new(10)
+  expect scheduler.issues(1, 10) == [0]
+  expect scheduler.skip_quiet_cycles(3) == 3
+  expect scheduler.skip_quiet_cycles(100) == 5
+  expect scheduler.issues(2, 10) == [none, 0]
+}

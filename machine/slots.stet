@@ -21,7 +21,11 @@ pub fn SlotSet.has(self, slot: Slot) -> Bool {
   (word >> (slot % 64)) & 1 == 1
 }
 
-pub fn SlotSet.size(self) -> Int { @low.count_ones() + @high.count_ones() }
+pub fn SlotSet.is_empty(self) -> Bool {
+  claim result == (@first_from(0) is none)
+
+  (@low | @high) == 0
+}
 
 pub fn SlotSet.add(edit self, slot: Slot) {
   claim every other in 0..slot_count { @has(other) == (other == slot or (old self).has(other)) }
@@ -54,17 +58,16 @@ pub fn SlotSet.first_from(self, start: Slot) -> Slot? {
     }
   }
 
-  // The near word is the one that start is in.
-  (near, near_base, far, far_base) = if start < 64 {
-    (@low, 0, @high, 64)
-  } else {
-    (@high, 64, @low, 0)
+  onward = ~u64(0) <<% (start % 64)
+  if start < 64 {
+    if @low & onward != 0 { return (@low & onward).trailing_zeros() }
+    if @high != 0 { return 64 + @high.trailing_zeros() }
+  } else if @high & onward != 0 {
+    return 64 + (@high & onward).trailing_zeros()
   }
 
-  ahead = near & (~u64(0) <<% (start % 64))
-  if ahead != 0 { return near_base + ahead.trailing_zeros() }
-  if far != 0 { return far_base + far.trailing_zeros() }
-  if near != 0 { return near_base + near.trailing_zeros() }
+  if @low != 0 { return @low.trailing_zeros() }
+  if @high != 0 { return 64 + @high.trailing_zeros() }
   none
 }
 

@@ -16,5 +16,5 @@ test "a scan finds what a walk around the slots does" (members: List<Slot>, star
   walk = List.filled_by(slot_count, step => (start + step) % slot_count)
   met = walk.filter(slot => members.has(slot))
   expect set_of(members).first_from(start) == met.first()
-  expect set_of(members).size() == met.size
+  expect set_of(members).is_empty() == met.is_empty()
 }
