@@ -18,20 +18,34 @@ pub type Scheduler {
   wheel: List<SlotSet>,
   // The wheel's entry for the current cycle.
   hand: Size,
-  // How many threads are ready or have an instruction in flight.
-  active: Int,
+  // The threads that are ready or have an instruction in flight.
+  active: SlotSet,
 } where hand < wheel.size
+  claim every slot in 0..slot_count {
+    if @ready.has(slot) { @active.has(slot) }
+  }
+
+  // A thread with an instruction in flight isn't ready, and has no other in flight.
+  claim every at, entry in @wheel {
+    every slot in 0..slot_count {
+      if entry.has(slot) {
+        @active.has(slot)
+          and not @ready.has(slot)
+          and every other in 0..@wheel.size { other == at or not @wheel[other].has(slot) }
+      }
+    }
+  }
 
 // Starts with the thread in slot 0 ready.
 pub fn Scheduler.new(longest: Latency) -> Scheduler {
   var ready = SlotSet.empty()
   ready.add(0)
   wheel = List.filled(longest + 1, SlotSet.empty())
-  Scheduler { ready, scan_start: 0, wheel, hand: 0, active: 1 }
+  Scheduler { ready, scan_start: 0, wheel, hand: 0, active: ready }
 }
 
 // Whether some thread can still issue, now or in a later cycle.
-pub fn Scheduler.has_work(self) -> Bool { @active > 0 }
+pub fn Scheduler.has_work(self) -> Bool { not @active.is_empty() }
 
 // Takes the thread that issues in this cycle out of the ready set.
 pub fn Scheduler.pick(edit self) -> Slot? {
@@ -59,28 +73,45 @@ pub fn Scheduler.pick(edit self) -> Slot? {
   picked = try @ready.first_from(@scan_start)
   @ready.remove(picked)
   @scan_start = (picked + 1) % slot_count
-  @active -= 1
+  @active.remove(picked)
   picked
 }
 
 // Puts a thread's instruction in flight. The thread is ready again after that many ticks.
 pub fn Scheduler.launch(edit self, slot: Slot, latency: Latency) {
-  require latency < @wheel.size
+  require latency < @wheel.size, not @active.has(slot)
+  claim @ready == old @ready
+  claim every cycles in 0..@wheel.size {
+    every other in 0..slot_count {
+      @is_due(other, cycles)
+        == if other == slot { cycles == latency } else { (old self).is_due(other, cycles) }
+    }
+  }
 
   @wheel[@entry_after(latency)].add(slot)
-  @active += 1
+  @active.add(slot)
 }
 
 // Moves on to the next cycle, and readies the threads whose instructions complete in it.
 pub fn Scheduler.tick(edit self) {
+  claim every slot in 0..slot_count {
+    @ready.has(slot) == ((old @ready).has(slot) or (old self).is_due(slot, 1))
+  }
+
+  claim @is_later_by(1, old self)
+
   @hand = @entry_after(1)
   @ready.add_all(replace(edit @wheel[@hand], SlotSet.empty()))
 }
 
-// Does the work of many ticks at once. It stops after limit of them, or just before one that would
-// ready a thread, and returns how many it skipped.
+// Does the work of many ticks at once. It stops after limit of them, at the wheel's end or just
+// before one that would ready a thread, and returns how many it skipped.
 pub fn Scheduler.skip_quiet_cycles(edit self, limit: Int) -> Size {
   require limit >= 0
+  claim result <= limit and @ready == old @ready and @is_later_by(result, old self)
+  claim every cycles in 1..=result {
+    every slot in 0..slot_count { not (old self).is_due(slot, cycles) }
+  }
 
   coming = @wheel[@hand + 1..].first_items(limit)
   skipped = coming.find_where(entry => not entry.is_empty()) else coming.size
@@ -94,4 +125,15 @@ fn Scheduler.entry_after(self, cycles: Size) -> Size {
 
   entry = @hand + cycles
   if entry < @wheel.size { entry } else { entry - @wheel.size }
+}
+
+// Whether a thread has an instruction that completes after that many ticks.
+spec fn Scheduler.is_due(self, slot: Slot, cycles: Size) -> Bool {
+  @wheel[(@hand + cycles) % @wheel.size].has(slot)
+}
+
+spec fn Scheduler.is_later_by(self, ticks: Size, before: Scheduler) -> Bool {
+  every cycles in 1..@wheel.size - ticks {
+    every slot in 0..slot_count { @is_due(slot, cycles) == before.is_due(slot, cycles + ticks) }
+  }
 }

@@ -23,6 +23,9 @@ pub fn SlotSet.has(self, slot: Slot) -> Bool {
 
 pub fn SlotSet.is_empty(self) -> Bool {
   claim result == (@first_from(0) is none)
+  claim if result {
+    every slot in 0..slot_count { not @has(slot) }
+  }
 
   (@low | @high) == 0
 }
