@@ -66,6 +66,17 @@ pub fn Memory.consume(edit self, address: Size, consumer: Slot) -> Consumed {
       and @word(address) == Word { value: @offers[producer], is_full: true }
   }
 
+  // A thread that waits goes to the back, and the one at the front is served.
+  claim every order: List<Slot> {
+    if (old self).has_waiters(address, order) and not order.has(consumer) {
+      match result {
+        :waits => @has_waiters(address, order + [consumer])
+        :took(_) => order.is_empty() and @has_waiters(address, [])
+        :took_and_served(_, served) => order.first() == served and @has_waiters(address, order[1..])
+      }
+    }
+  }
+
   claim @differs_only_at(address, old self) and @offers == old @offers
 
   edit cell = @cells[address]
@@ -93,7 +104,18 @@ pub fn Memory.produce(edit self, address: Size, producer: Slot, value: u32) -> P
     :served(_) => not before.is_full and @word(address) == Word { value, is_full: false }
   }
 
+  claim every order: List<Slot> {
+    if (old self).has_waiters(address, order) and not order.has(producer) {
+      match result {
+        :waits => @has_waiters(address, order + [producer])
+        :stored => order.is_empty() and @has_waiters(address, [])
+        :served(served) => order.first() == served and @has_waiters(address, order[1..])
+      }
+    }
+  }
+
   claim @differs_only_at(address, old self)
+  claim every slot in 0..slot_count { slot == producer or @offers[slot] == (old @offers)[slot] }
 
   edit cell = @cells[address]
   if cell.is_full {
@@ -106,6 +128,10 @@ pub fn Memory.produce(edit self, address: Size, producer: Slot, value: u32) -> P
   if cell.waiters.pop(@links) is some(consumer) { return :served(consumer) }
   cell.is_full = true
   :stored
+}
+
+spec fn Memory.has_waiters(self, address: Int, order: [Slot]) -> Bool {
+  @cells.get(address) is some(cell) and cell.waiters.holds(order, @links)
 }
 
 spec fn Memory.differs_only_at(self, address: Int, before: Memory) -> Bool {

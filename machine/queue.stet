@@ -17,10 +17,31 @@ pub fn Links.new() -> Links { Links { next: [no_slot; slot_count] } }
 // last only has a meaning while the queue isn't empty.
 pub type Queue { first: Link, last: u8 } where last < slot_count
 
-pub fn Queue.empty() -> Queue { Queue { first: no_slot, last: 0 } }
+pub fn Queue.empty() -> Queue {
+  claim every links: Links { result.holds([], links) }
+
+  Queue { first: no_slot, last: 0 }
+}
 
 // Adds a thread at the back. It mustn't be in any queue that shares these links.
 pub fn Queue.push(edit self, slot: Slot, edit links: Links) {
+  claim every order: List<Slot> {
+    if (old self).holds(order, old links) and not order.has(slot) { @holds(order + [slot], links) }
+  }
+
+  // A queue of other threads is left as it was.
+  claim every order: List<Slot> {
+    every others: List<Slot> {
+      every other: Queue {
+        if (old self).holds(order, old links)
+            and other.holds(others, old links)
+            and (every each in others { each != slot and not order.has(each) }) {
+          other.holds(others, links)
+        }
+      }
+    }
+  }
+
   links.next[slot] = no_slot
   if @first == no_slot { @first = u8(slot) } else { links.next[@last] = u8(slot) }
   @last = u8(slot)
@@ -28,7 +49,22 @@ pub fn Queue.push(edit self, slot: Slot, edit links: Links) {
 
 // Removes the thread that has waited longest.
 pub fn Queue.pop(edit self, links: Links) -> Slot? {
+  claim every order: List<Slot> {
+    if (old self).holds(order, links) {
+      result == order.first() and @holds(order[min(1, order.size)..], links)
+    }
+  }
+
   slot = try Slot.of(@first)
   @first = links.next[slot]
   slot
+}
+
+// Whether the queue has exactly these threads, from front to back.
+pub spec fn Queue.holds(self, order: [Slot], links: Links) -> Bool {
+  back = order.last() else return @first == no_slot
+  @first == order[0]
+    and @last == back
+    and links.next[back] == no_slot
+    and every i in 1..order.size { links.next[order[i - 1]] == order[i] }
 }
