@@ -8,11 +8,9 @@ import ./machine/core
 import ./machine/memory
 import ./machine/report
 import ./machine/scheduler
+import ./machine/slots
 import ./program/assembler
 import ./program/format
-import ./machine/slots
-
-pub type Problem = assembler.Problem
 
 pub type Config = core.Config
 pub type Latency = scheduler.Latency
@@ -27,6 +25,7 @@ pub type SlotUsage = report.SlotUsage
 pub type Word = memory.Word
 
 pub type InvalidLine = assembler.InvalidLine
+pub type Problem = assembler.Problem
 pub type InvalidProgram = format.InvalidProgram
 pub type Unfinished = report.Unfinished
 pub type Cause = report.Cause

@@ -6,8 +6,8 @@
 import ./slots { Slot, SlotSet, distance, slot_count }
 
 // The number of cycles from an instruction's issue to the earliest issue of the thread's next one.
-// It's at least 2, so that no thread issues twice in a row. The upper limit keeps the wheel in 1
-// MB.
+// It's at least 2, so that no thread issues twice in a row. The upper limit keeps the wheel
+// within 1 MB.
 pub type Latency = Int where 2 <= it <= 65_535
 
 pub type Scheduler {

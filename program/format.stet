@@ -92,7 +92,10 @@ pub fn decode(bytes: [u8]) -> List<Instruction> fails InvalidProgram {
   claim if succeeds { result.last() is some(last) and last.opcode is :halt | :jump }
   claim if succeeds {
     every each in result {
-      if each.opcode.has_target() { each.immediate < result.size }
+      if each.opcode is :jump | :branch_equal | :branch_unequal | :branch_less | :branch_at_least
+          | :spawn {
+        each.immediate < result.size
+      }
     }
   }
 

@@ -1,5 +1,5 @@
-import barrel { BadAddress, Output, Waiter, Word }
-import ./helpers { finished, unfinished }
+import barrel { BadAddress, Config, Output, Waiter, Word }
+import ./helpers { finished, small, unfinished }
 
 test "consume empties a word, and produce fills one" {
   report = finished("consume r1, [0]\nproduce r1, [1]\nhalt", [6])
@@ -54,4 +54,9 @@ test "a deadlock says who waits for what" {
 test "consume and produce check their addresses" {
   stop = unfinished("{each("consume", "produce")} r1, [0xffffffff]\nhalt")
   expect stop.cause == :bad_address(BadAddress { slot: 0, pc: 0, address: 0xffff_ffff })
+}
+
+test "a deadlock in the last cycle allowed is reported as a deadlock" {
+  stop = unfinished("consume r1, [0]\nhalt", config: Config { ..small, max_cycles: 1 })
+  expect stop.cause is :deadlock(_)
 }

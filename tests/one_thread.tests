@@ -77,3 +77,14 @@ test "the input has to fit in memory" {
   expect finished("halt", [1; 8]).memory.all(word => word.is_full)
   expect finished("halt", [1; 9]) fails InputTooLarge { input_words: 9, memory_words: 8 }
 }
+
+test "the longest latencies are timed exactly" {
+  config = Config {
+    pipeline_latency: 65_534,
+    memory_latency: 65_535,
+    memory_words: 1,
+    max_cycles: 200_000,
+  }
+
+  expect finished("load r1, [0]\nemit r1\nhalt", config: config).cycles == 65_535 + 65_534 + 1
+}
