@@ -12,4 +12,12 @@
 3. A thread never has two instructions in flight.
 4. A cycle goes unused only when no thread is ready.
 5. A ready thread is never starved: no other thread issues twice before it does.
-6. No program bytes can crash the caller. A run that doesn't finish says why.
+6. No program bytes can make the package panic, and a run that stops early says why.
+
+## Other rules
+- An emptied word keeps its last value, which `load` and the report still show.
+- An instruction with a bad address counts as issued, and changes no register or word.
+- A run that finishes or deadlocks in exactly `max_cycles` isn't reported as out of cycles.
+- A wait that the end of a run cuts short still counts in `waited`.
+- A field that an opcode doesn't use is ignored, but a register number above 15 is always refused.
+- Assembly is case-sensitive. `assemble` doesn't check how a program ends, which is left to `run`.
