@@ -92,10 +92,7 @@ pub fn decode(bytes: [u8]) -> List<Instruction> fails InvalidProgram {
   claim if succeeds { result.last() is some(last) and last.opcode is :halt | :jump }
   claim if succeeds {
     every each in result {
-      if each.opcode is :jump | :branch_equal | :branch_unequal | :branch_less | :branch_at_least
-          | :spawn {
-        each.immediate < result.size
-      }
+      if each.opcode.has_target() { each.immediate < result.size }
     }
   }
 
@@ -127,4 +124,9 @@ fn decode_instruction(bytes: [u8], pc: Size) -> Instruction fails InvalidProgram
   Instruction { opcode, d, a, b, immediate: bytes.load_le32(at + 4) }
 }
 
-fn Opcode.has_target(self) -> Bool { @operands.has(:target) }
+fn Opcode.has_target(self) -> Bool {
+  claim result
+    == (self is :jump | :branch_equal | :branch_unequal | :branch_less | :branch_at_least | :spawn)
+
+  @operands.has(:target)
+}
