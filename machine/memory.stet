@@ -28,6 +28,10 @@ pub type Produced = waits | stored | served(Slot)
 // The first words are full and hold the input. The rest are empty and hold 0.
 pub fn Memory.new(size: Size, input: [u32]) -> Memory {
   require input.size <= size
+  claim result.size() == size
+  claim every address in 0..size {
+    result.word(address) == Word { value: input.get(address) else 0, is_full: address < input.size }
+  }
 
   var cells = List.filled(size, Cell { value: 0, is_full: false, waiters: Queue.empty() })
   for address, value in input {
@@ -50,6 +54,8 @@ pub fn Memory.store(edit self, address: Size, value: u32) {
   require address < @size()
   claim @word(address) == Word { value, is_full: (old self).word(address).is_full }
   claim @differs_only_at(address, old self)
+  claim @cells[address].waiters == (old @cells)[address].waiters
+  claim @links == old @links and @offers == old @offers
 
   @cells[address].value = value
 }
@@ -61,7 +67,8 @@ pub fn Memory.consume(edit self, address: Size, consumer: Slot) -> Consumed {
 
   claim match result {
     :waits => not before.is_full and @word(address) == before
-    :took(value) => before == Word { value, is_full: true } and not @word(address).is_full
+    :took(value) => before == Word { value, is_full: true }
+      and @word(address) == Word { value, is_full: false }
     :took_and_served(value, producer) => before == Word { value, is_full: true }
       and @word(address) == Word { value: @offers[producer], is_full: true }
   }

@@ -70,6 +70,13 @@ pub fn Scheduler.pick(edit self) -> Slot? {
     }
   }
 
+  claim every slot in 0..slot_count {
+    @active.has(slot) == ((old @active).has(slot) and result != slot)
+  }
+
+  claim @wheel == old @wheel and @hand == old @hand
+  claim if result is none { @scan_start == old @scan_start }
+
   picked = try @ready.first_from(@scan_start)
   @ready.remove(picked)
   @scan_start = (picked + 1) % slot_count
@@ -80,7 +87,11 @@ pub fn Scheduler.pick(edit self) -> Slot? {
 // Puts a thread's instruction in flight. The thread is ready again after that many ticks.
 pub fn Scheduler.launch(edit self, slot: Slot, latency: Latency) {
   require latency < @wheel.size, not @active.has(slot)
-  claim @ready == old @ready
+  claim @ready == old @ready and @scan_start == old @scan_start
+  claim every other in 0..slot_count {
+    @active.has(other) == (other == slot or (old @active).has(other))
+  }
+
   claim every cycles in 0..@wheel.size {
     every other in 0..slot_count {
       @is_due(other, cycles)
@@ -99,6 +110,7 @@ pub fn Scheduler.tick(edit self) {
   }
 
   claim @is_later_by(1, old self)
+  claim @active == old @active and @scan_start == old @scan_start
 
   @hand = @entry_after(1)
   @ready.add_all(replace(edit @wheel[@hand], SlotSet.empty()))
@@ -108,7 +120,8 @@ pub fn Scheduler.tick(edit self) {
 // before one that would ready a thread, and returns how many it skipped.
 pub fn Scheduler.skip_quiet_cycles(edit self, limit: Int) -> Size {
   require limit >= 0
-  claim result <= limit and @ready == old @ready and @is_later_by(result, old self)
+  claim result <= limit and @is_later_by(result, old self)
+  claim identical(self, Scheduler { ..old self, hand: @hand })
   claim every cycles in 1..=result {
     every slot in 0..slot_count { not (old self).is_due(slot, cycles) }
   }
