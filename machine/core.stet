@@ -10,6 +10,8 @@ import ./report { BadAddress, Cause, Issue, Need, Output, Report, SlotUsage, Unf
 import ./scheduler { Latency, Scheduler }
 import ./slots { Slot, SlotSet, slot_count }
 
+part invariants
+
 pub type SlotCount = Int where 1 <= it <= slot_count
 
 // An address has 32 bits.
@@ -77,8 +79,12 @@ pub fn run(code: [Instruction], input: [u32], config: Config, on_issue: fn(Issue
 }
 
 fn Core.run_cycles(edit self, code: [Instruction], on_issue: fn(Issue)) fails Cause {
+  proved require @is_sound(none)
+
   max_cycles = @config.max_cycles else Int.max_value()
   while @scheduler.has_work() {
+    invariant @is_sound(none)
+
     if @cycle == max_cycles { fail :out_of_cycles }
     if @scheduler.pick() is some(slot) {
       on_issue(Issue { cycle: @cycle, slot, pc: @threads[slot].pc })
@@ -99,6 +105,9 @@ fn Core.run_cycles(edit self, code: [Instruction], on_issue: fn(Issue)) fails Ca
 }
 
 fn Core.issue(edit self, slot: Slot, code: [Instruction]) fails BadAddress {
+  proved require @is_sound(slot)
+  claim if succeeds { @is_sound(none) }
+
   edit thread = @threads[slot]
   Instruction { opcode, d, a, b, immediate } = code[thread.pc]
   thread.pc += 1
@@ -142,15 +151,22 @@ fn Core.checked(self, slot: Slot, address: u32) -> u32 fails BadAddress {
 }
 
 fn Core.load(edit self, slot: Slot, address: u32, destination: Register) {
+  proved require not @scheduler.is_active(slot)
+
   @deliver(slot, destination, @memory.word(address).value)
 }
 
 fn Core.store(edit self, slot: Slot, address: u32, value: u32) {
+  proved require not @scheduler.is_active(slot)
+
   @memory.store(address, value)
   @scheduler.launch(slot, @config.memory_latency)
 }
 
 fn Core.consume(edit self, slot: Slot, address: u32, destination: Register) {
+  proved require @is_sound(slot)
+  claim @is_sound(none)
+
   match @memory.consume(address, slot) {
     :waits => @begin_wait(slot, :full_word(address))
     :took(value) => @deliver(slot, destination, value)
@@ -163,6 +179,9 @@ fn Core.consume(edit self, slot: Slot, address: u32, destination: Register) {
 }
 
 fn Core.produce(edit self, slot: Slot, address: u32, value: u32, code: [Instruction]) {
+  proved require @is_sound(slot)
+  claim @is_sound(none)
+
   match @memory.produce(address, slot, value) {
     :waits => return @begin_wait(slot, :empty_word(address))
     :stored => {}
@@ -177,11 +196,16 @@ fn Core.produce(edit self, slot: Slot, address: u32, value: u32, code: [Instruct
 
 // Sends a value from memory back to a thread.
 fn Core.deliver(edit self, slot: Slot, destination: Register, value: u32) {
+  proved require not @scheduler.is_active(slot)
+
   @threads[slot].set(destination, value)
   @scheduler.launch(slot, @config.memory_latency)
 }
 
 fn Core.spawn(edit self, parent: Slot, entry: u32) {
+  proved require @is_sound(parent)
+  claim @is_sound(none)
+
   child = @free_slots.first_from(0) else {
     @spawners.push(parent, edit @spawner_links)
     return @begin_wait(parent, :free_slot)
@@ -192,6 +216,9 @@ fn Core.spawn(edit self, parent: Slot, entry: u32) {
 }
 
 fn Core.halt(edit self, slot: Slot, code: [Instruction]) {
+  proved require @is_sound(slot)
+  claim @is_sound(none)
+
   parent = @spawners.pop(@spawner_links) else return @free_slots.add(slot)
   spawn = code[@end_wait(parent)]
   @start_child(parent, slot, spawn.immediate)
@@ -199,6 +226,9 @@ fn Core.halt(edit self, slot: Slot, code: [Instruction]) {
 
 // The child's delay also covers the halt that may still be in flight in its slot.
 fn Core.start_child(edit self, parent: Slot, child: Slot, entry: u32) {
+  proved require child != parent
+  proved require not @scheduler.is_active(child) and not @scheduler.is_active(parent)
+
   @threads[child].registers = @threads[parent].registers
   @threads[child].pc = entry
   @threads[child].usage.threads += 1

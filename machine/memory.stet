@@ -18,6 +18,16 @@ pub type Memory {
   // The value that each waiting producer is trying to store.
   offers: [u32; slot_count],
 }
+  claim every cell in @cells { cell.waiters.is_linked(@links) }
+
+  // No thread waits on two words.
+  claim every address, cell in @cells {
+    every slot in cell.waiters.order {
+      every other in 0..@cells.size {
+        other == address or not @cells[other].waiters.order.has(slot)
+      }
+    }
+  }
 
 // With took_and_served, the word was refilled at once by the waiting producer in that slot.
 pub type Consumed = waits | took(u32) | took_and_served(u32, Slot)
@@ -31,6 +41,7 @@ pub fn Memory.new(size: Size, input: [u32]) -> Memory {
   claim result.size() == size
   claim every address in 0..size {
     result.word(address) == Word { value: input.get(address) else 0, is_full: address < input.size }
+      and result.waiters(address).is_empty()
   }
 
   var cells = List.filled(size, Cell { value: 0, is_full: false, waiters: Queue.empty() })
@@ -63,6 +74,8 @@ pub fn Memory.store(edit self, address: Size, value: u32) {
 // Takes the value from a full word, or else queues the thread.
 pub fn Memory.consume(edit self, address: Size, consumer: Slot) -> Consumed {
   require address < @size()
+  proved require not @is_queued(consumer)
+  spec queue = (old self).waiters(address)
   spec before = (old self).word(address)
 
   claim match result {
@@ -74,14 +87,10 @@ pub fn Memory.consume(edit self, address: Size, consumer: Slot) -> Consumed {
   }
 
   // A thread that waits goes to the back, and the one at the front is served.
-  claim every order: List<Slot> {
-    if (old self).has_waiters(address, order) and not order.has(consumer) {
-      match result {
-        :waits => @has_waiters(address, order + [consumer])
-        :took(_) => order.is_empty() and @has_waiters(address, [])
-        :took_and_served(_, served) => order.first() == served and @has_waiters(address, order[1..])
-      }
-    }
+  claim match result {
+    :waits => @waiters(address) == queue + [consumer]
+    :took(_) => queue.is_empty() and @waiters(address).is_empty()
+    :took_and_served(_, served) => queue.first() == served and @waiters(address) == queue[1..]
   }
 
   claim @differs_only_at(address, old self) and @offers == old @offers
@@ -103,6 +112,8 @@ pub fn Memory.consume(edit self, address: Size, consumer: Slot) -> Consumed {
 // Puts a value in an empty word, or else queues the thread.
 pub fn Memory.produce(edit self, address: Size, producer: Slot, value: u32) -> Produced {
   require address < @size()
+  proved require not @is_queued(producer)
+  spec queue = (old self).waiters(address)
   spec before = (old self).word(address)
 
   claim match result {
@@ -111,14 +122,10 @@ pub fn Memory.produce(edit self, address: Size, producer: Slot, value: u32) -> P
     :served(_) => not before.is_full and @word(address) == Word { value, is_full: false }
   }
 
-  claim every order: List<Slot> {
-    if (old self).has_waiters(address, order) and not order.has(producer) {
-      match result {
-        :waits => @has_waiters(address, order + [producer])
-        :stored => order.is_empty() and @has_waiters(address, [])
-        :served(served) => order.first() == served and @has_waiters(address, order[1..])
-      }
-    }
+  claim match result {
+    :waits => @waiters(address) == queue + [producer]
+    :stored => queue.is_empty() and @waiters(address).is_empty()
+    :served(served) => queue.first() == served and @waiters(address) == queue[1..]
   }
 
   claim @differs_only_at(address, old self)
@@ -137,8 +144,15 @@ pub fn Memory.produce(edit self, address: Size, producer: Slot, value: u32) -> P
   :stored
 }
 
-spec fn Memory.has_waiters(self, address: Int, order: [Slot]) -> Bool {
-  @cells.get(address) is some(cell) and cell.waiters.holds(order, @links)
+// The threads that wait on a word, from front to back.
+pub spec fn Memory.waiters(self, address: Size) -> [Slot] {
+  require address < @size()
+
+  @cells[address].waiters.order
+}
+
+pub spec fn Memory.is_queued(self, slot: Slot) -> Bool {
+  any address in 0..@size() { @waiters(address).has(slot) }
 }
 
 spec fn Memory.differs_only_at(self, address: Int, before: Memory) -> Bool {

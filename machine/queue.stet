@@ -15,56 +15,59 @@ pub type Links { next: [Link; slot_count] }
 pub fn Links.new() -> Links { Links { next: [no_slot; slot_count] } }
 
 // last only has a meaning while the queue isn't empty.
-pub type Queue { first: Link, last: u8 } where last < slot_count
+pub type Queue {
+  first: Link,
+  last: u8,
+  // The threads from front to back.
+  pub readonly order: ProofOnly<List<Slot>>,
+} where last < slot_count
+  claim if @order.is_empty() {
+    @first == no_slot
+  } else {
+    @first == @order[0] and @last == @order[@order.size - 1]
+  }
+
+  claim every j in 0..@order.size {
+    every i in 0..j { @order[i] != @order[j] }
+  }
 
 pub fn Queue.empty() -> Queue {
-  claim every links: Links { result.holds([], links) }
+  claim result.order.is_empty()
 
-  Queue { first: no_slot, last: 0 }
+  Queue { first: no_slot, last: 0, order: proof_only([]) }
 }
 
 // Adds a thread at the back. It mustn't be in any queue that shares these links.
 pub fn Queue.push(edit self, slot: Slot, edit links: Links) {
-  claim every order: List<Slot> {
-    if (old self).holds(order, old links) and not order.has(slot) { @holds(order + [slot], links) }
-  }
+  proved require @is_linked(links) and not @order.has(slot)
+  claim @order == old @order + [slot] and @is_linked(links)
 
   // A queue of other threads is left as it was.
-  claim every order: List<Slot> {
-    every others: List<Slot> {
-      every other: Queue {
-        if (old self).holds(order, old links)
-            and other.holds(others, old links)
-            and (every each in others { each != slot and not order.has(each) }) {
-          other.holds(others, links)
-        }
-      }
-    }
+  claim every other in 0..slot_count {
+    @order.has(other) or links.next[other] == (old links).next[other]
   }
 
   links.next[slot] = no_slot
   if @first == no_slot { @first = u8(slot) } else { links.next[@last] = u8(slot) }
   @last = u8(slot)
+  @order = proof_only(@order + [slot])
 }
 
 // Removes the thread that has waited longest.
 pub fn Queue.pop(edit self, links: Links) -> Slot? {
-  claim every order: List<Slot> {
-    if (old self).holds(order, links) {
-      result == order.first() and @holds(order[min(1, order.size)..], links)
-    }
-  }
+  proved require @is_linked(links)
+  claim result == (old @order).first() and @is_linked(links)
+  claim @order == if result is none { old @order } else { (old @order)[1..] }
 
   slot = try Slot.of(@first)
   @first = links.next[slot]
+  @order = proof_only(@order[1..])
   slot
 }
 
-// Whether the queue has exactly these threads, from front to back.
-pub spec fn Queue.holds(self, order: [Slot], links: Links) -> Bool {
-  back = order.last() else return @first == no_slot
-  @first == order[0]
-    and @last == back
-    and links.next[back] == no_slot
-    and every i in 1..order.size { links.next[order[i - 1]] == order[i] }
+// Whether the links lead through the queue's threads in order, and stop at the back.
+pub spec fn Queue.is_linked(self, links: Links) -> Bool {
+  every i, slot in @order {
+    links.next[slot] == if i + 1 < @order.size { @order[i + 1] } else { no_slot }
+  }
 }

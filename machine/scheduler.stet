@@ -47,6 +47,9 @@ pub fn Scheduler.new(longest: Latency) -> Scheduler {
 // Whether some thread can still issue, now or in a later cycle.
 pub fn Scheduler.has_work(self) -> Bool { not @active.is_empty() }
 
+// Whether a thread is ready or has an instruction in flight.
+pub spec fn Scheduler.is_active(self, slot: Slot) -> Bool { @active.has(slot) }
+
 // Takes the thread that issues in this cycle out of the ready set.
 pub fn Scheduler.pick(edit self) -> Slot? {
   // A cycle goes unused only when no thread is ready.
@@ -86,7 +89,8 @@ pub fn Scheduler.pick(edit self) -> Slot? {
 
 // Puts a thread's instruction in flight. The thread is ready again after that many ticks.
 pub fn Scheduler.launch(edit self, slot: Slot, latency: Latency) {
-  require latency < @wheel.size, not @active.has(slot)
+  require latency < @wheel.size
+  proved require not @is_active(slot)
   claim @ready == old @ready and @scan_start == old @scan_start
   claim every other in 0..slot_count {
     @active.has(other) == (other == slot or (old @active).has(other))
