@@ -48,6 +48,8 @@ pub fn assemble(source: Str) -> List<u8> fails InvalidLine { assembler.assemble(
 // Memory begins with the input, in full words, and the rest of it is empty.
 pub fn run(program: [u8], input: [u32] = [], config: Config = Config {}) -> Report
     fails InvalidProgram | InputTooLarge | Unfinished {
+  claim never panics
+
   run_traced(program, input, config, _ => {})
 }
 

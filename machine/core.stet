@@ -3,7 +3,7 @@
 // An instruction takes effect in the cycle in which it issues, and its latency only delays its own
 // thread. Every access has the same latency, so accesses reach memory in the order they issued.
 
-import ../program/format { Instruction, Register, register_count }
+import ../program/format { Instruction, Opcode, Register, is_runnable, register_count }
 import ./memory { Memory }
 import ./queue { Links, Queue }
 import ./report { BadAddress, Cause, Issue, Need, Output, Report, SlotUsage, Unfinished, Waiter }
@@ -30,6 +30,10 @@ pub data Config {
   max_cycles: Size? = none,
 }
 
+// The limit when there's no max_cycles, which would take centuries to reach. It leaves room for
+// slot 0's count of threads, which starts at 1.
+const longest_run = Int.max_value() - 1
+
 type Thread {
   registers: [u32; register_count] = [0; register_count],
   pc: Size = 0,
@@ -44,6 +48,7 @@ fn Thread.set(edit self, register: Register, value: u32) {
 }
 
 type Core {
+  code: List<Instruction>,
   config: Config,
   cycle: Int = 0,
   threads: [Thread; slot_count] = [Thread {}; slot_count],
@@ -56,14 +61,20 @@ type Core {
   outputs: List<Output> = [],
 }
 
-// Runs code that has passed format.decode.
-pub fn run(code: [Instruction], input: [u32], config: Config, on_issue: fn(Issue)) -> Report
-    fails Unfinished {
+pub fn run(
+  take code: List<Instruction>,
+  input: [u32],
+  config: Config,
+  on_issue: fn(Issue),
+) -> Report fails Unfinished {
   require input.size <= config.memory_words
+  proved require is_runnable(code)
+  claim never panics
 
   var free_slots = SlotSet.empty()
   for slot in 1..config.thread_slots { free_slots.add(slot) }
   var core = Core {
+    code,
     config,
     free_slots,
     scheduler: Scheduler.new(max(config.pipeline_latency, config.memory_latency)),
@@ -71,24 +82,26 @@ pub fn run(code: [Instruction], input: [u32], config: Config, on_issue: fn(Issue
   }
 
   core.threads[0].usage.threads = 1
-  core.run_cycles(code, on_issue) catch cause {
-    fail Unfinished { cause, report: core.into_report() }
-  }
+  core.run_cycles(on_issue) catch cause { fail Unfinished { cause, report: core.into_report() } }
 
   core.into_report()
 }
 
-fn Core.run_cycles(edit self, code: [Instruction], on_issue: fn(Issue)) fails Cause {
-  proved require @is_sound(none)
+fn Core.run_cycles(edit self, on_issue: fn(Issue)) fails Cause {
+  proved require @cycle == 0, @is_sound(0)
+  proved require every thread in @threads { thread.usage.issued == 0 }
+  claim never panics
+  claim every thread in @threads { thread.counts_fit(@cycle) }
 
-  max_cycles = @config.max_cycles else Int.max_value()
+  max_cycles = @config.max_cycles else longest_run
   while @scheduler.has_work() {
-    invariant @is_sound(none)
+    invariant 0 <= @cycle <= max_cycles and @is_sound(@cycle)
+    invariant every thread in @threads { thread.usage.issued <= @cycle }
 
     if @cycle == max_cycles { fail :out_of_cycles }
     if @scheduler.pick() is some(slot) {
       on_issue(Issue { cycle: @cycle, slot, pc: @threads[slot].pc })
-      @issue(slot, code) catch bad {
+      @issue(slot) catch bad {
         @cycle += 1  // The instruction at fault used this cycle.
         fail :bad_address(bad)
       }
@@ -104,18 +117,26 @@ fn Core.run_cycles(edit self, code: [Instruction], on_issue: fn(Issue)) fails Ca
   if not waiters.is_empty() { fail :deadlock(waiters) }
 }
 
-fn Core.issue(edit self, slot: Slot, code: [Instruction]) fails BadAddress {
-  proved require @is_sound(slot)
-  claim if succeeds { @is_sound(none) }
+fn Core.issue(edit self, slot: Slot) fails BadAddress {
+  proved require @is_issuing(slot)
+  proved require @threads[slot].pc < @code.size, @threads[slot].usage.issued <= @cycle
+  claim never panics
+  claim @code == old @code, @config == old @config, @cycle == old @cycle
+  claim if succeeds { @is_sound(@cycle + 1) } else { @is_issuing(slot) }
+  claim every other in 0..slot_count {
+    @threads[other].usage.issued == (old @threads)[other].usage.issued + Int(other == slot)
+  }
 
   edit thread = @threads[slot]
-  Instruction { opcode, d, a, b, immediate } = code[thread.pc]
+  Instruction { opcode, d, a, b, immediate } = @code[thread.pc]
   thread.pc += 1
   thread.usage.issued += 1
   left = thread.registers[a]
   right = thread.registers[b]
   value = right +% immediate
   address = left +% immediate
+
+  prove @is_issuing(slot)
 
   // The arms that return decide for themselves when the thread goes on.
   match opcode {
@@ -137,9 +158,9 @@ fn Core.issue(edit self, slot: Slot, code: [Instruction]) fails BadAddress {
     :load => return @load(slot, @checked(slot, address), d)
     :store => return @store(slot, @checked(slot, address), right)
     :consume => return @consume(slot, @checked(slot, address), d)
-    :produce => return @produce(slot, @checked(slot, address), right, code)
+    :produce => return @produce(slot, @checked(slot, address), right)
     :spawn => return @spawn(slot, immediate)
-    :halt => return @halt(slot, code)
+    :halt => return @halt(slot)
   }
 
   @scheduler.launch(slot, @config.pipeline_latency)
@@ -151,21 +172,26 @@ fn Core.checked(self, slot: Slot, address: u32) -> u32 fails BadAddress {
 }
 
 fn Core.load(edit self, slot: Slot, address: u32, destination: Register) {
-  proved require not @scheduler.is_active(slot)
+  proved require @is_executing(slot, :load), address < @memory.size()
+  claim never panics
+  claim @has_executed(old self)
 
   @deliver(slot, destination, @memory.word(address).value)
 }
 
 fn Core.store(edit self, slot: Slot, address: u32, value: u32) {
-  proved require not @scheduler.is_active(slot)
+  proved require @is_executing(slot, :store), address < @memory.size()
+  claim never panics
+  claim @has_executed(old self)
 
   @memory.store(address, value)
   @scheduler.launch(slot, @config.memory_latency)
 }
 
 fn Core.consume(edit self, slot: Slot, address: u32, destination: Register) {
-  proved require @is_sound(slot)
-  claim @is_sound(none)
+  proved require @is_executing(slot, :consume), address < @memory.size()
+  claim never panics
+  claim @has_executed(old self)
 
   match @memory.consume(address, slot) {
     :waits => @begin_wait(slot, :full_word(address))
@@ -178,15 +204,16 @@ fn Core.consume(edit self, slot: Slot, address: u32, destination: Register) {
   }
 }
 
-fn Core.produce(edit self, slot: Slot, address: u32, value: u32, code: [Instruction]) {
-  proved require @is_sound(slot)
-  claim @is_sound(none)
+fn Core.produce(edit self, slot: Slot, address: u32, value: u32) {
+  proved require @is_executing(slot, :produce), address < @memory.size()
+  claim never panics
+  claim @has_executed(old self)
 
   match @memory.produce(address, slot, value) {
     :waits => return @begin_wait(slot, :empty_word(address))
     :stored => {}
     :served(consumer) => {
-      consume = code[@end_wait(consumer)]
+      consume = @code[@end_wait(consumer)]
       @deliver(consumer, consume.d, value)
     }
   }
@@ -203,8 +230,9 @@ fn Core.deliver(edit self, slot: Slot, destination: Register, value: u32) {
 }
 
 fn Core.spawn(edit self, parent: Slot, entry: u32) {
-  proved require @is_sound(parent)
-  claim @is_sound(none)
+  proved require @is_executing(parent, :spawn), entry < @code.size
+  claim never panics
+  claim @has_executed(old self)
 
   child = @free_slots.first_from(0) else {
     @spawners.push(parent, edit @spawner_links)
@@ -215,13 +243,19 @@ fn Core.spawn(edit self, parent: Slot, entry: u32) {
   @start_child(parent, child, entry)
 }
 
-fn Core.halt(edit self, slot: Slot, code: [Instruction]) {
-  proved require @is_sound(slot)
-  claim @is_sound(none)
+fn Core.halt(edit self, slot: Slot) {
+  proved require @is_executing(slot, :halt)
+  claim never panics
+  claim @has_executed(old self)
 
   parent = @spawners.pop(@spawner_links) else return @free_slots.add(slot)
-  spawn = code[@end_wait(parent)]
+  spawn = @code[@end_wait(parent)]
+  prove spawn.opcode == :spawn and spawn.immediate < @code.size
   @start_child(parent, slot, spawn.immediate)
+  prove @threads_are_placed(none)
+  prove @spawners_agree()
+  prove @word_queues_agree()
+  prove @stays_in_code(none)
 }
 
 // The child's delay also covers the halt that may still be in flight in its slot.
@@ -250,8 +284,13 @@ fn Core.end_wait(edit self, slot: Slot) -> Size {
 }
 
 fn Core.into_report(take self) -> Report {
+  proved require every thread in @threads { thread.counts_fit(@cycle) }
+  claim never panics
+
   // A wait that the end of the run cut short counts too.
   for slot in 0..slot_count {
+    invariant every thread in @threads { thread.counts_fit(@cycle) }
+
     if @threads[slot].waiting is not none { _ = @end_wait(slot) }
   }
 

@@ -2,9 +2,40 @@
 
 part of core
 
-// issuing is the thread that has been picked, until its instruction has taken effect.
-spec fn Core.is_sound(self, issuing: Slot?) -> Bool {
-  @threads_are_placed(issuing) and @spawners_agree() and @word_queues_agree()
+// The core between instructions, when that many cycles have had their chance to issue one.
+spec fn Core.is_sound(self, cycles: Int) -> Bool {
+  @parts_agree(none) and every thread in @threads { thread.counts_fit(cycles) }
+}
+
+// The core once a thread has been picked, and until its instruction takes effect.
+spec fn Core.is_issuing(self, slot: Slot) -> Bool {
+  @parts_agree(slot)
+    and 0 <= @cycle < longest_run
+    and every thread in @threads { thread.counts_fit(@cycle) }
+}
+
+spec fn Core.is_executing(self, slot: Slot, opcode: Opcode) -> Bool {
+  pc = @threads[slot].pc
+  @is_issuing(slot) and 0 < pc <= @code.size and @code[pc - 1].opcode == opcode
+}
+
+spec fn Core.has_executed(self, before: Core) -> Bool {
+  @code == before.code
+    and @config == before.config
+    and @cycle == before.cycle
+    and @is_sound(@cycle + 1)
+    and every slot in 0..slot_count {
+      @threads[slot].usage.issued == before.threads[slot].usage.issued
+    }
+}
+
+spec fn Core.parts_agree(self, issuing: Slot?) -> Bool {
+  is_runnable(@code)
+    and @fits_config()
+    and @threads_are_placed(issuing)
+    and @spawners_agree()
+    and @word_queues_agree()
+    and @stays_in_code(issuing)
 }
 
 // Each slot that's in use is in exactly one place: free, in a queue or with the scheduler. So no
@@ -52,3 +83,37 @@ spec fn Core.word_queues_agree(self) -> Bool {
 }
 
 spec fn Core.need(self, slot: Slot) -> Need? { @threads[slot].waiting?.need }
+
+spec fn Core.fits_config(self) -> Bool {
+  @scheduler.longest_latency() >= max(@config.pipeline_latency, @config.memory_latency)
+    and @memory.size() == @config.memory_words
+}
+
+// Every thread's next instruction exists, and one that waits is in an instruction that can.
+spec fn Core.stays_in_code(self, issuing: Slot?) -> Bool {
+  every slot in 0..slot_count {
+    thread = @threads[slot]
+    (slot == issuing or @free_slots.has(slot) or thread.pc < @code.size)
+      and if thread.waiting is some(waiter) {
+        waiter.slot == slot
+          and waiter.pc + 1 == thread.pc
+          and waiter.pc < @code.size
+          and @code[waiter.pc].opcode == opcode_with(waiter.need)
+      }
+  }
+}
+
+spec fn opcode_with(need: Need) -> Opcode {
+  match need {
+    :free_slot => :spawn
+    :full_word(_) => :consume
+    :empty_word(_) => :produce
+  }
+}
+
+// These grow no faster than the cycles go by, so they can't overflow.
+spec fn Thread.counts_fit(self, cycles: Int) -> Bool {
+  0 <= @usage.threads <= cycles + 1
+    and 0 <= @usage.waited <= cycles
+    and if @waiting is some(waiter) { @usage.waited <= waiter.since < cycles }
+}

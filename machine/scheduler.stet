@@ -47,6 +47,8 @@ pub fn Scheduler.new(longest: Latency) -> Scheduler {
 // Whether some thread can still issue, now or in a later cycle.
 pub fn Scheduler.has_work(self) -> Bool { not @active.is_empty() }
 
+pub spec fn Scheduler.longest_latency(self) -> Int { @wheel.size - 1 }
+
 // Whether a thread is ready or has an instruction in flight.
 pub spec fn Scheduler.is_active(self, slot: Slot) -> Bool { @active.has(slot) }
 

@@ -89,12 +89,7 @@ pub fn encode(code: [Instruction]) -> List<u8> {
 // Checks a whole program before it runs, so that a thread can never fetch a bad instruction.
 pub fn decode(bytes: [u8]) -> List<Instruction> fails InvalidProgram {
   claim if succeeds { result.size * instruction_size == bytes.size }
-  claim if succeeds { result.last() is some(last) and last.opcode is :halt | :jump }
-  claim if succeeds {
-    every each in result {
-      if each.opcode.has_target() { each.immediate < result.size }
-    }
-  }
+  claim if succeeds { is_runnable(result) }
 
   if bytes.size % instruction_size != 0 { fail :partial_instruction }
   count = bytes.size / instruction_size
@@ -111,6 +106,13 @@ pub fn decode(bytes: [u8]) -> List<Instruction> fails InvalidProgram {
   last = code.last() else fail :runs_past_end
   if last.opcode is not :halt | :jump { fail :runs_past_end }
   code
+}
+
+// Whether no thread can leave this code, by its end or by a target.
+pub spec fn is_runnable(code: [Instruction]) -> Bool {
+  code.size > 0 and code[code.size - 1].opcode is :halt | :jump and every each in code {
+    if each.opcode.has_target() { each.immediate < code.size }
+  }
 }
 
 fn decode_instruction(bytes: [u8], pc: Size) -> Instruction fails InvalidProgram {
