@@ -56,10 +56,10 @@ pub fn run(program: [u8], input: [u32] = [], config: Config = Config {}) -> Repo
 // Runs a program as run does, and calls on_issue for each cycle that's used.
 pub fn run_traced(program: [u8], input: [u32], config: Config, on_issue: fn(Issue)) -> Report
     fails InvalidProgram | InputTooLarge | Unfinished {
-  code = format.decode(program)
+  decoded = format.decode(program)
   if input.size > config.memory_words {
     fail InputTooLarge { input_words: input.size, memory_words: config.memory_words }
   }
 
-  core.run(code, input, config, on_issue)
+  core.run(decoded, input, config, on_issue)
 }

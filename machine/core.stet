@@ -3,7 +3,7 @@
 // An instruction takes effect in the cycle in which it issues, and its latency only delays its own
 // thread. Every access has the same latency, so accesses reach memory in the order they issued.
 
-import ../program/format { Instruction, Opcode, Register, is_runnable, register_count }
+import ../program/format { Instruction, Opcode, Program, Register, is_runnable, register_count }
 import ./memory { Memory }
 import ./queue { Links, Queue }
 import ./report { BadAddress, Cause, Issue, Need, Output, Report, SlotUsage, Unfinished, Waiter }
@@ -61,20 +61,15 @@ type Core {
   outputs: List<Output> = [],
 }
 
-pub fn run(
-  take code: List<Instruction>,
-  input: [u32],
-  config: Config,
-  on_issue: fn(Issue),
-) -> Report fails Unfinished {
+pub fn run(take program: Program, input: [u32], config: Config, on_issue: fn(Issue)) -> Report
+    fails Unfinished {
   require input.size <= config.memory_words
-  proved require is_runnable(code)
   claim never panics
 
   var free_slots = SlotSet.empty()
   for slot in 1..config.thread_slots { free_slots.add(slot) }
   var core = Core {
-    code,
+    code: program.code,
     config,
     free_slots,
     scheduler: Scheduler.new(max(config.pipeline_latency, config.memory_latency)),

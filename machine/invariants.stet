@@ -1,4 +1,7 @@
 // What's true of the core throughout every run.
+//
+// The functions of this folder that have a `proved require` are internal. If one were pub, each
+// program that imports the package would have to prove all of this again.
 
 part of core
 

@@ -72,7 +72,7 @@ pub fn Memory.store(edit self, address: Size, value: u32) {
 }
 
 // Takes the value from a full word, or else queues the thread.
-pub fn Memory.consume(edit self, address: Size, consumer: Slot) -> Consumed {
+internal fn Memory.consume(edit self, address: Size, consumer: Slot) -> Consumed {
   require address < @size()
   proved require not @is_queued(consumer)
   spec queue = (old self).waiters(address)
@@ -110,7 +110,7 @@ pub fn Memory.consume(edit self, address: Size, consumer: Slot) -> Consumed {
 }
 
 // Puts a value in an empty word, or else queues the thread.
-pub fn Memory.produce(edit self, address: Size, producer: Slot, value: u32) -> Produced {
+internal fn Memory.produce(edit self, address: Size, producer: Slot, value: u32) -> Produced {
   require address < @size()
   proved require not @is_queued(producer)
   spec queue = (old self).waiters(address)

@@ -38,7 +38,7 @@ pub fn Queue.empty() -> Queue {
 }
 
 // Adds a thread at the back. It mustn't be in any queue that shares these links.
-pub fn Queue.push(edit self, slot: Slot, edit links: Links) {
+internal fn Queue.push(edit self, slot: Slot, edit links: Links) {
   proved require @is_linked(links) and not @order.has(slot)
   claim @order == old @order + [slot] and @is_linked(links)
 
@@ -54,7 +54,7 @@ pub fn Queue.push(edit self, slot: Slot, edit links: Links) {
 }
 
 // Removes the thread that has waited longest.
-pub fn Queue.pop(edit self, links: Links) -> Slot? {
+internal fn Queue.pop(edit self, links: Links) -> Slot? {
   proved require @is_linked(links)
   claim result == (old @order).first() and @is_linked(links)
   claim @order == if result is none { old @order } else { (old @order)[1..] }

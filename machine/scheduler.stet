@@ -90,7 +90,7 @@ pub fn Scheduler.pick(edit self) -> Slot? {
 }
 
 // Puts a thread's instruction in flight. The thread is ready again after that many ticks.
-pub fn Scheduler.launch(edit self, slot: Slot, latency: Latency) {
+internal fn Scheduler.launch(edit self, slot: Slot, latency: Latency) {
   require latency < @wheel.size
   proved require not @is_active(slot)
   claim @ready == old @ready and @scan_start == old @scan_start

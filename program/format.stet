@@ -56,6 +56,10 @@ pub data Instruction {
   immediate: u32 = 0,
 }
 
+// Code that has passed decode.
+pub type Program { pub readonly code: List<Instruction> }
+  claim is_runnable(@code)
+
 // A number is that of the instruction at fault, counting from 0.
 pub type InvalidProgram =
   | partial_instruction
@@ -87,9 +91,8 @@ pub fn encode(code: [Instruction]) -> List<u8> {
 }
 
 // Checks a whole program before it runs, so that a thread can never fetch a bad instruction.
-pub fn decode(bytes: [u8]) -> List<Instruction> fails InvalidProgram {
-  claim if succeeds { result.size * instruction_size == bytes.size }
-  claim if succeeds { is_runnable(result) }
+pub fn decode(bytes: [u8]) -> Program fails InvalidProgram {
+  claim if succeeds { result.code.size * instruction_size == bytes.size }
 
   if bytes.size % instruction_size != 0 { fail :partial_instruction }
   count = bytes.size / instruction_size
@@ -105,7 +108,7 @@ pub fn decode(bytes: [u8]) -> List<Instruction> fails InvalidProgram {
 
   last = code.last() else fail :runs_past_end
   if last.opcode is not :halt | :jump { fail :runs_past_end }
-  code
+  Program { code }
 }
 
 // Whether no thread can leave this code, by its end or by a target.

@@ -18,7 +18,7 @@ test "decoding undoes encoding" (body: List<Instruction>) {
     if instruction.opcode.has_target() { instruction.immediate %= size }
   }
 
-  expect decode(encode(code)) == code
+  expect decode(encode(code)).code == code
 }
 
 test "a bad opcode or register is refused, with its place" {
@@ -33,6 +33,6 @@ test "a program that a thread could leave is refused" {
   expect decode(halt[..7]) fails :partial_instruction
   expect decode([11, 0, 0, 0, 0, 0, 0, 0]) fails :runs_past_end
   opcode = u8(each(10, 11, 12, 13, 14, 19))
-  expect decode(halt + [opcode, 0, 0, 0, 2, 0, 0, 0] + halt).size == 3
+  expect decode(halt + [opcode, 0, 0, 0, 2, 0, 0, 0] + halt).code.size == 3
   expect decode(halt + [opcode, 0, 0, 0, 3, 0, 0, 0] + halt) fails :target_outside_program(1)
 }
