@@ -92,12 +92,19 @@ pub fn encode(code: [Instruction]) -> List<u8> {
 
 // Checks a whole program before it runs, so that a thread can never fetch a bad instruction.
 pub fn decode(bytes: [u8]) -> Program fails InvalidProgram {
-  claim if succeeds { result.code.size * instruction_size == bytes.size }
+  claim if succeeds { spells(bytes, result.code) }
+
+  // Every program that can run is accepted.
+  claim every meant: List<Instruction> {
+    if spells(bytes, meant) and is_runnable(meant) { succeeds }
+  }
 
   if bytes.size % instruction_size != 0 { fail :partial_instruction }
   count = bytes.size / instruction_size
   var code = List<Instruction>()
   for pc in 0..count {
+    invariant code.size == pc and every done, each in code { spells_at(bytes, done, each) }
+
     instruction = decode_instruction(bytes, pc)
     if instruction.opcode.has_target() and instruction.immediate >= count {
       fail :target_outside_program(pc)
@@ -111,6 +118,22 @@ pub fn decode(bytes: [u8]) -> Program fails InvalidProgram {
   Program { code }
 }
 
+// Whether these bytes are exactly this code, in the layout at the top of this file.
+spec fn spells(bytes: [u8], code: [Instruction]) -> Bool {
+  bytes.size == code.size * instruction_size
+    and every pc, each in code { spells_at(bytes, pc, each) }
+}
+
+spec fn spells_at(bytes: [u8], pc: Int, instruction: Instruction) -> Bool {
+  at = pc * instruction_size
+  0 <= at <= bytes.size - instruction_size
+    and bytes[at] == Int(instruction.opcode)
+    and bytes[at + 1] == instruction.d
+    and bytes[at + 2] == instruction.a
+    and bytes[at + 3] == instruction.b
+    and little_endian(bytes[at + 4..at + 8]) == instruction.immediate
+}
+
 // Whether no thread can leave this code, by its end or by a target.
 pub spec fn is_runnable(code: [Instruction]) -> Bool {
   code.size > 0 and code[code.size - 1].opcode is :halt | :jump and every each in code {
@@ -120,6 +143,7 @@ pub spec fn is_runnable(code: [Instruction]) -> Bool {
 
 fn decode_instruction(bytes: [u8], pc: Size) -> Instruction fails InvalidProgram {
   require pc < bytes.size / instruction_size
+  claim if succeeds { spells_at(bytes, pc, result) }
 
   at = pc * instruction_size
   opcode = Opcode.all.get(bytes[at]) else fail :unknown_opcode(pc)
