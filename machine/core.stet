@@ -83,7 +83,7 @@ pub fn run(take program: Program, input: [u32], config: Config, on_issue: fn(Iss
 }
 
 fn Core.run_cycles(edit self, on_issue: fn(Issue)) fails Cause {
-  proved require @cycle == 0, @is_sound(0)
+  proved require @cycle == 0, @is_sound(0), @scheduler.timeline == [none]
   proved require every thread in @threads { thread.usage.issued == 0 }
   claim never panics
   claim every thread in @threads { thread.counts_fit(@cycle) }
@@ -91,6 +91,7 @@ fn Core.run_cycles(edit self, on_issue: fn(Issue)) fails Cause {
   max_cycles = @config.max_cycles else longest_run
   while @scheduler.has_work() {
     invariant 0 <= @cycle <= max_cycles and @is_sound(@cycle)
+    invariant @scheduler.timeline[@cycle] is none
     invariant every thread in @threads { thread.usage.issued <= @cycle }
 
     if @cycle == max_cycles { fail :out_of_cycles }

@@ -26,6 +26,7 @@ spec fn Core.has_executed(self, before: Core) -> Bool {
   @code == before.code
     and @config == before.config
     and @cycle == before.cycle
+    and @scheduler.timeline == before.scheduler.timeline
     and @is_sound(@cycle + 1)
     and every slot in 0..slot_count {
       @threads[slot].usage.issued == before.threads[slot].usage.issued
@@ -35,6 +36,7 @@ spec fn Core.has_executed(self, before: Core) -> Bool {
 spec fn Core.parts_agree(self, issuing: Slot?) -> Bool {
   is_runnable(@code)
     and @fits_config()
+    and @scheduler.now() == @cycle
     and @threads_are_placed(issuing)
     and @spawners_agree()
     and @word_queues_agree()

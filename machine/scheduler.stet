@@ -4,6 +4,7 @@
 // launch when it's served, so waiting costs nothing.
 
 import ./slots { Slot, SlotSet, distance, slot_count }
+import ./timeline { Turn, has_no_overlap, is_busy, is_clear_by, is_fair, unused }
 
 // The number of cycles from an instruction's issue to the earliest issue of the thread's next one.
 // It's at least 2, so that no thread issues twice in a row. The upper limit keeps the wheel
@@ -20,7 +21,60 @@ pub type Scheduler {
   hand: Size,
   // The threads that are ready or have an instruction in flight.
   active: SlotSet,
+  // For each active thread, the turn that it will take next.
+  next_turns: ProofOnly<List<Turn>>,
+  pub readonly timeline: ProofOnly<List<Turn?>>,
 } where hand < wheel.size
+  claim @timeline.size > 0 and @next_turns.size == slot_count
+  claim every slot, turn in @next_turns { turn.slot == slot }
+
+  // No thread has ever had two instructions in flight.
+  claim has_no_overlap(@timeline)
+  claim every slot in 0..slot_count {
+    if @active.has(slot) { is_clear_by(@timeline, slot, @next_turns[slot].ready_since) }
+  }
+
+  // While a thread was ready, no cycle went unused and no other thread issued twice.
+  claim every cycle, entry in @timeline {
+    if entry is some(turn) {
+      is_busy(@timeline, turn.ready_since, cycle) and is_fair(@timeline, turn.ready_since, cycle)
+    }
+  }
+
+  // The same goes for the threads that are ready now.
+  claim every slot in 0..slot_count {
+    if @ready.has(slot) {
+      since = @next_turns[slot].ready_since
+      is_busy(@timeline, since, @timeline.size - 1) and is_fair(@timeline, since, @timeline.size)
+    }
+  }
+
+  // The scan will reach each of them before any thread that has issued since it became ready.
+  claim every slot in 0..slot_count {
+    every cycle, entry in @timeline {
+      if @ready.has(slot) and cycle >= @next_turns[slot].ready_since and entry is some(turn) {
+        distance(@scan_start, slot) < distance(@scan_start, turn.slot)
+      }
+    }
+  }
+
+  // A thread is ready from the very cycle in which its instruction completes.
+  claim every slot in 0..slot_count {
+    left = @next_turns[slot].ready_since - (@timeline.size - 1)
+    @ready.has(slot) == (@active.has(slot) and left <= 0) and left < @wheel.size
+  }
+
+  // Until then, it's in the wheel's entry for that cycle, and in no other.
+  claim every at, entry in @wheel {
+    every slot in 0..slot_count {
+      left = @next_turns[slot].ready_since - (@timeline.size - 1)
+      entry.has(slot)
+        == (@active.has(slot)
+          and left > 0
+          and (@hand + left == at or @hand + left == at + @wheel.size))
+    }
+  }
+
   claim every slot in 0..slot_count {
     if @ready.has(slot) { @active.has(slot) }
   }
@@ -41,7 +95,15 @@ pub fn Scheduler.new(longest: Latency) -> Scheduler {
   var ready = SlotSet.empty()
   ready.add(0)
   wheel = List.filled(longest + 1, SlotSet.empty())
-  Scheduler { ready, scan_start: 0, wheel, hand: 0, active: ready }
+  Scheduler {
+    ready,
+    scan_start: 0,
+    wheel,
+    hand: 0,
+    active: ready,
+    next_turns: proof_only(range_list(0, slot_count).map(slot => Turn { slot, ready_since: 0 })),
+    timeline: proof_only([none]),
+  }
 }
 
 // Whether some thread can still issue, now or in a later cycle.
@@ -52,8 +114,23 @@ pub spec fn Scheduler.longest_latency(self) -> Int { @wheel.size - 1 }
 // Whether a thread is ready or has an instruction in flight.
 pub spec fn Scheduler.is_active(self, slot: Slot) -> Bool { @active.has(slot) }
 
+// The cycle from which a thread may issue, or none if it isn't active.
+pub spec fn Scheduler.ready_at(self, slot: Slot) -> Int? {
+  if @active.has(slot) { @next_turns[slot].ready_since } else { none }
+}
+
+pub spec fn Scheduler.now(self) -> Int { @timeline.size - 1 }
+
 // Takes the thread that issues in this cycle out of the ready set.
-pub fn Scheduler.pick(edit self) -> Slot? {
+internal fn Scheduler.pick(edit self) -> Slot? {
+  proved require @timeline[@now()] is none
+  claim @timeline
+    == if result is some(picked) {
+      (old @timeline).with_item_at((old self).now(), @next_turns[picked])
+    } else {
+      old @timeline
+    }
+
   // A cycle goes unused only when no thread is ready.
   claim if result is none {
     every slot in 0..slot_count { not (old @ready).has(slot) }
@@ -79,13 +156,14 @@ pub fn Scheduler.pick(edit self) -> Slot? {
     @active.has(slot) == ((old @active).has(slot) and result != slot)
   }
 
-  claim @wheel == old @wheel and @hand == old @hand
+  claim @wheel == old @wheel and @hand == old @hand and @next_turns == old @next_turns
   claim if result is none { @scan_start == old @scan_start }
 
   picked = try @ready.first_from(@scan_start)
   @ready.remove(picked)
   @scan_start = (picked + 1) % slot_count
   @active.remove(picked)
+  @timeline = proof_only(@timeline.with_item_at(@timeline.size - 1, @next_turns[picked]))
   picked
 }
 
@@ -93,7 +171,12 @@ pub fn Scheduler.pick(edit self) -> Slot? {
 internal fn Scheduler.launch(edit self, slot: Slot, latency: Latency) {
   require latency < @wheel.size
   proved require not @is_active(slot)
-  claim @ready == old @ready and @scan_start == old @scan_start
+  claim @ready == old @ready and @scan_start == old @scan_start and @timeline == old @timeline
+  claim @wheel.size == old @wheel.size
+  claim every other in 0..slot_count {
+    @ready_at(other) == if other == slot { @now() + latency } else { (old self).ready_at(other) }
+  }
+
   claim every other in 0..slot_count {
     @active.has(other) == (other == slot or (old @active).has(other))
   }
@@ -107,10 +190,14 @@ internal fn Scheduler.launch(edit self, slot: Slot, latency: Latency) {
 
   @wheel[@entry_after(latency)].add(slot)
   @active.add(slot)
+  spec turn = Turn { slot, ready_since: @timeline.size - 1 + latency }
+  @next_turns = proof_only(@next_turns.with_item_at(slot, turn))
 }
 
 // Moves on to the next cycle, and readies the threads whose instructions complete in it.
-pub fn Scheduler.tick(edit self) {
+internal fn Scheduler.tick(edit self) {
+  proved require @timeline[@now()] is not none or @has_nobody_ready()
+  claim @timeline == old @timeline + [none] and @next_turns == old @next_turns
   claim every slot in 0..slot_count {
     @ready.has(slot) == ((old @ready).has(slot) or (old self).is_due(slot, 1))
   }
@@ -120,14 +207,17 @@ pub fn Scheduler.tick(edit self) {
 
   @hand = @entry_after(1)
   @ready.add_all(replace(edit @wheel[@hand], SlotSet.empty()))
+  @timeline = proof_only(@timeline + [none])
 }
 
 // Does the work of many ticks at once. It stops after limit of them, at the wheel's end or just
 // before one that would ready a thread, and returns how many it skipped.
-pub fn Scheduler.skip_quiet_cycles(edit self, limit: Int) -> Size {
+internal fn Scheduler.skip_quiet_cycles(edit self, limit: Int) -> Size {
   require limit >= 0
+  proved require @has_nobody_ready()
+  claim @timeline == old @timeline + unused(result)
   claim result <= limit and @is_later_by(result, old self)
-  claim identical(self, Scheduler { ..old self, hand: @hand })
+  claim identical(self, Scheduler { ..old self, hand: @hand, timeline: @timeline })
   claim every cycles in 1..=result {
     every slot in 0..slot_count { not (old self).is_due(slot, cycles) }
   }
@@ -135,6 +225,7 @@ pub fn Scheduler.skip_quiet_cycles(edit self, limit: Int) -> Size {
   coming = @wheel[@hand + 1..].first_items(limit)
   skipped = coming.find_where(entry => not entry.is_empty()) else coming.size
   @hand += skipped
+  @timeline = proof_only(@timeline + unused(skipped))
   skipped
 }
 
@@ -144,6 +235,10 @@ fn Scheduler.entry_after(self, cycles: Size) -> Size {
 
   entry = @hand + cycles
   if entry < @wheel.size { entry } else { entry - @wheel.size }
+}
+
+pub spec fn Scheduler.has_nobody_ready(self) -> Bool {
+  every slot in 0..slot_count { not @ready.has(slot) }
 }
 
 // Whether a thread has an instruction that completes after that many ticks.
