@@ -10,7 +10,7 @@ import ./report { BadAddress, Cause, Issue, Need, Output, Report, SlotUsage, Unf
 import ./scheduler { Latency, Scheduler }
 import ./slots { Slot, SlotSet, slot_count }
 
-part invariants
+part effects, invariants
 
 pub type SlotCount = Int where 1 <= it <= slot_count
 
@@ -116,7 +116,12 @@ fn Core.run_cycles(edit self, on_issue: fn(Issue)) fails Cause {
 fn Core.issue(edit self, slot: Slot) fails BadAddress {
   proved require @is_issuing(slot)
   proved require @threads[slot].pc < @code.size, @threads[slot].usage.issued <= @cycle
+  spec instruction = (old @code)[(old @threads)[slot].pc]
+
   claim never panics
+  claim @keeps_time(old self, instruction.opcode)
+  claim @keeps_threads(old self, slot, instruction.opcode)
+  claim @keeps_order(old self)
   claim @code == old @code, @config == old @config, @cycle == old @cycle
   claim if succeeds { @is_sound(@cycle + 1) } else { @is_issuing(slot) }
   claim every other in 0..slot_count {
@@ -171,6 +176,7 @@ fn Core.load(edit self, slot: Slot, address: u32, destination: Register) {
   proved require @is_executing(slot, :load), address < @memory.size()
   claim never panics
   claim @has_executed(old self)
+  claim @keeps_time(old self, :load), @keeps_threads(old self, slot, :load), @keeps_order(old self)
 
   @deliver(slot, destination, @memory.word(address).value)
 }
@@ -179,6 +185,9 @@ fn Core.store(edit self, slot: Slot, address: u32, value: u32) {
   proved require @is_executing(slot, :store), address < @memory.size()
   claim never panics
   claim @has_executed(old self)
+  claim @keeps_time(old self, :store),
+    @keeps_threads(old self, slot, :store),
+    @keeps_order(old self)
 
   @memory.store(address, value)
   @scheduler.launch(slot, @config.memory_latency)
@@ -188,14 +197,29 @@ fn Core.consume(edit self, slot: Slot, address: u32, destination: Register) {
   proved require @is_executing(slot, :consume), address < @memory.size()
   claim never panics
   claim @has_executed(old self)
+  claim @keeps_time(old self, :consume),
+    @keeps_threads(old self, slot, :consume),
+    @keeps_order(old self)
 
   match @memory.consume(address, slot) {
     :waits => @begin_wait(slot, :full_word(address))
     :took(value) => @deliver(slot, destination, value)
     :took_and_served(value, producer) => {
+      prove (old self).need(producer) == :empty_word(address) and producer != slot
+      proof front_arrived_first(old self, address, producer)
       @deliver(slot, destination, value)
       _ = @end_wait(producer)
       @scheduler.launch(producer, @config.memory_latency)
+      prove every other in 0..slot_count {
+        @threads[other].waiting
+          == if other == producer { none } else { (old @threads)[other].waiting }
+      }
+
+      prove @threads_are_placed(none)
+      prove @spawners_agree()
+      prove @word_queues_agree()
+      prove @queues_are_ordered()
+      prove @stays_in_code(none)
     }
   }
 }
@@ -204,11 +228,16 @@ fn Core.produce(edit self, slot: Slot, address: u32, value: u32) {
   proved require @is_executing(slot, :produce), address < @memory.size()
   claim never panics
   claim @has_executed(old self)
+  claim @keeps_time(old self, :produce),
+    @keeps_threads(old self, slot, :produce),
+    @keeps_order(old self)
 
   match @memory.produce(address, slot, value) {
     :waits => return @begin_wait(slot, :empty_word(address))
     :stored => {}
     :served(consumer) => {
+      prove (old self).need(consumer) == :full_word(address) and consumer != slot
+      proof front_arrived_first(old self, address, consumer)
       consume = @code[@end_wait(consumer)]
       @deliver(consumer, consume.d, value)
     }
@@ -229,6 +258,9 @@ fn Core.spawn(edit self, parent: Slot, entry: u32) {
   proved require @is_executing(parent, :spawn), entry < @code.size
   claim never panics
   claim @has_executed(old self)
+  claim @keeps_time(old self, :spawn),
+    @keeps_threads(old self, parent, :spawn),
+    @keeps_order(old self)
 
   child = @free_slots.first_from(0) else {
     @spawners.push(parent, edit @spawner_links)
@@ -243,6 +275,7 @@ fn Core.halt(edit self, slot: Slot) {
   proved require @is_executing(slot, :halt)
   claim never panics
   claim @has_executed(old self)
+  claim @keeps_time(old self, :halt), @keeps_threads(old self, slot, :halt), @keeps_order(old self)
 
   parent = @spawners.pop(@spawner_links) else return @free_slots.add(slot)
   spawn = @code[@end_wait(parent)]

@@ -40,6 +40,7 @@ spec fn Core.parts_agree(self, issuing: Slot?) -> Bool {
     and @threads_are_placed(issuing)
     and @spawners_agree()
     and @word_queues_agree()
+    and @queues_are_ordered()
     and @stays_in_code(issuing)
 }
 
@@ -87,6 +88,20 @@ spec fn Core.word_queues_agree(self) -> Bool {
   has_only_waiters and has_all_waiters
 }
 
+spec fn Core.queues_are_ordered(self) -> Bool {
+  @is_by_arrival(@spawners.order)
+    and every address in 0..@memory.size() { @is_by_arrival(@memory.waiters(address)) }
+}
+
+spec fn Core.is_by_arrival(self, queue: [Slot]) -> Bool {
+  every j in 0..queue.size {
+    every i in 0..j { @arrival(queue[i]) < @arrival(queue[j]) }
+  }
+}
+
+// The cycle in which a thread began to wait. It only has a meaning for one that's waiting.
+spec fn Core.arrival(self, slot: Slot) -> Int { @threads[slot].waiting?.since else 0 }
+
 spec fn Core.need(self, slot: Slot) -> Need? { @threads[slot].waiting?.need }
 
 spec fn Core.fits_config(self) -> Bool {
@@ -121,4 +136,14 @@ spec fn Thread.counts_fit(self, cycles: Int) -> Bool {
   0 <= @usage.threads <= cycles + 1
     and 0 <= @usage.waited <= cycles
     and if @waiting is some(waiter) { @usage.waited <= waiter.since < cycles }
+}
+
+proof fn front_arrived_first(core: Core, address: u32, front: Slot) {
+  require address < core.memory.size(), core.memory.waiters(address).first() == front
+  require core.word_queues_agree(), core.queues_are_ordered()
+  claim every slot in 0..slot_count {
+    if slot != front and core.need(slot) == core.need(front) {
+      core.arrival(front) < core.arrival(slot)
+    }
+  }
 }
