@@ -206,19 +206,12 @@ fn Core.consume(edit self, slot: Slot, address: u32, destination: Register) {
     :took(value) => @deliver(slot, destination, value)
     :took_and_served(value, producer) => {
       prove (old self).need(producer) == :empty_word(address) and producer != slot
-      proof front_arrived_first(old self, address, producer)
       @deliver(slot, destination, value)
       _ = @end_wait(producer)
       @scheduler.launch(producer, @config.memory_latency)
-      prove every other in 0..slot_count {
-        @threads[other].waiting
-          == if other == producer { none } else { (old @threads)[other].waiting }
-      }
-
+      proof front_was_served(old self, self, address, producer)
       prove @threads_are_placed(none)
       prove @spawners_agree()
-      prove @word_queues_agree()
-      prove @queues_are_ordered()
       prove @stays_in_code(none)
     }
   }
@@ -233,17 +226,19 @@ fn Core.produce(edit self, slot: Slot, address: u32, value: u32) {
     @keeps_order(old self)
 
   match @memory.produce(address, slot, value) {
-    :waits => return @begin_wait(slot, :empty_word(address))
-    :stored => {}
+    :waits => @begin_wait(slot, :empty_word(address))
+    :stored => @scheduler.launch(slot, @config.memory_latency)
     :served(consumer) => {
       prove (old self).need(consumer) == :full_word(address) and consumer != slot
-      proof front_arrived_first(old self, address, consumer)
       consume = @code[@end_wait(consumer)]
       @deliver(consumer, consume.d, value)
+      @scheduler.launch(slot, @config.memory_latency)
+      proof front_was_served(old self, self, address, consumer)
+      prove @threads_are_placed(none)
+      prove @spawners_agree()
+      prove @stays_in_code(none)
     }
   }
-
-  @scheduler.launch(slot, @config.memory_latency)
 }
 
 // Sends a value from memory back to a thread.

@@ -138,12 +138,30 @@ spec fn Thread.counts_fit(self, cycles: Int) -> Bool {
     and if @waiting is some(waiter) { @usage.waited <= waiter.since < cycles }
 }
 
-proof fn front_arrived_first(core: Core, address: u32, front: Slot) {
-  require address < core.memory.size(), core.memory.waiters(address).first() == front
-  require core.word_queues_agree(), core.queues_are_ordered()
-  claim every slot in 0..slot_count {
-    if slot != front and core.need(slot) == core.need(front) {
-      core.arrival(front) < core.arrival(slot)
+// Serving the thread at the front of a word's queue keeps all the queues right.
+proof fn front_was_served(before: Core, after: Core, address: u32, front: Slot) {
+  require address < before.memory.size(), after.memory.differs_only_at(address, before.memory)
+  require before.word_queues_agree(), before.spawners_agree(), before.queues_are_ordered()
+  require before.memory.waiters(address).first() == front
+  require after.memory.waiters(address) == before.memory.waiters(address)[1..]
+  require after.memory.word(address).is_full == before.memory.word(address).is_full
+  require after.spawners.order == before.spawners.order
+  require every slot in 0..slot_count {
+    after.threads[slot].waiting == if slot == front { none } else { before.threads[slot].waiting }
+  }
+
+  claim after.word_queues_agree()
+  claim after.queues_are_ordered()
+  claim after.keeps_order(before)
+
+  prove every other in 0..after.memory.size() {
+    every slot in after.memory.waiters(other) { slot != front }
+  }
+
+  prove not after.spawners.order.has(front)
+  prove every slot in 0..slot_count {
+    if slot != front and before.need(slot) == before.need(front) {
+      before.arrival(front) < before.arrival(slot)
     }
   }
 }

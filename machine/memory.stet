@@ -1,5 +1,6 @@
 // Memory in which each word is full or empty, and has a queue of the threads that wait on it.
 
+import ./ledger { Ledger }
 import ./queue { Links, Queue }
 import ./slots { Slot, slot_count }
 
@@ -10,7 +11,7 @@ pub data Word { value: u32, is_full: Bool }
 // them instead. That also leaves no moment in which a newcomer could jump the queue.
 //
 // A Word's fields are repeated here so that the queue fits in its padding, making eight bytes.
-type Cell { value: u32, is_full: Bool, waiters: Queue }
+type Cell { value: u32, is_full: Bool, waiters: Queue, ledger: ProofOnly<Ledger> }
 
 pub type Memory {
   cells: List<Cell>,
@@ -18,6 +19,10 @@ pub type Memory {
   // The value that each waiting producer is trying to store.
   offers: [u32; slot_count],
 }
+  // Each value was taken at most once, and consumers were served in arrival order.
+  claim every cell in @cells { cell.ledger.is_matched() }
+
+  claim every cell in @cells { cell.agrees_with_ledger(@offers) }
   claim every cell in @cells { cell.waiters.is_linked(@links) }
 
   // No thread waits on two words.
@@ -42,11 +47,24 @@ pub fn Memory.new(size: Size, input: [u32]) -> Memory {
   claim every address in 0..size {
     result.word(address) == Word { value: input.get(address) else 0, is_full: address < input.size }
       and result.waiters(address).is_empty()
+      and result.ledger(address)
+        == if input.get(address) is some(value) { Ledger { values: [value] } } else { Ledger {} }
   }
 
-  var cells = List.filled(size, Cell { value: 0, is_full: false, waiters: Queue.empty() })
+  var cells = List.filled(size, Cell {
+    value: 0,
+    is_full: false,
+    waiters: Queue.empty(),
+    ledger: proof_only(Ledger {}),
+  })
+
   for address, value in input {
-    cells[address] = Cell { value, is_full: true, waiters: Queue.empty() }
+    cells[address] = Cell {
+      value,
+      is_full: true,
+      waiters: Queue.empty(),
+      ledger: proof_only(Ledger { values: [value] }),
+    }
   }
 
   Memory { cells, links: Links.new(), offers: [0; slot_count] }
@@ -67,14 +85,18 @@ pub fn Memory.store(edit self, address: Size, value: u32) {
   claim @differs_only_at(address, old self)
   claim @cells[address].waiters == (old @cells)[address].waiters
   claim @links == old @links and @offers == old @offers
+  claim @ledger(address) == (old self).ledger(address).overwritten(value)
 
-  @cells[address].value = value
+  edit cell = @cells[address]
+  cell.value = value
+  cell.ledger = proof_only(cell.ledger.overwritten(value))
 }
 
 // Takes the value from a full word, or else queues the thread.
 internal fn Memory.consume(edit self, address: Size, consumer: Slot) -> Consumed {
   require address < @size()
   proved require not @is_queued(consumer)
+  spec arrived = (old self).ledger(address).with_consumer(consumer)
   spec queue = (old self).waiters(address)
   spec before = (old self).word(address)
 
@@ -93,14 +115,21 @@ internal fn Memory.consume(edit self, address: Size, consumer: Slot) -> Consumed
     :took_and_served(_, served) => queue.first() == served and @waiters(address) == queue[1..]
   }
 
+  claim @ledger(address) == match result {
+    :waits => arrived
+    :took(value) | :took_and_served(value, _) => arrived.with_delivery(consumer, value)
+  }
+
   claim @differs_only_at(address, old self) and @offers == old @offers
 
   edit cell = @cells[address]
+  cell.ledger = proof_only(cell.ledger.with_consumer(consumer))
   if not cell.is_full {
     cell.waiters.push(consumer, edit @links)
     return :waits
   }
 
+  cell.ledger = proof_only(cell.ledger.with_delivery(consumer, cell.value))
   if cell.waiters.pop(@links) is some(producer) {
     return :took_and_served(replace(edit cell.value, @offers[producer]), producer)
   }
@@ -113,6 +142,7 @@ internal fn Memory.consume(edit self, address: Size, consumer: Slot) -> Consumed
 internal fn Memory.produce(edit self, address: Size, producer: Slot, value: u32) -> Produced {
   require address < @size()
   proved require not @is_queued(producer)
+  spec arrived = (old self).ledger(address).with_value(value)
   spec queue = (old self).waiters(address)
   spec before = (old self).word(address)
 
@@ -128,10 +158,16 @@ internal fn Memory.produce(edit self, address: Size, producer: Slot, value: u32)
     :served(served) => queue.first() == served and @waiters(address) == queue[1..]
   }
 
+  claim @ledger(address) == match result {
+    :waits | :stored => arrived
+    :served(consumer) => arrived.with_delivery(consumer, value)
+  }
+
   claim @differs_only_at(address, old self)
   claim every slot in 0..slot_count { slot == producer or @offers[slot] == (old @offers)[slot] }
 
   edit cell = @cells[address]
+  cell.ledger = proof_only(cell.ledger.with_value(value))
   if cell.is_full {
     @offers[producer] = value
     cell.waiters.push(producer, edit @links)
@@ -139,7 +175,11 @@ internal fn Memory.produce(edit self, address: Size, producer: Slot, value: u32)
   }
 
   cell.value = value
-  if cell.waiters.pop(@links) is some(consumer) { return :served(consumer) }
+  if cell.waiters.pop(@links) is some(consumer) {
+    cell.ledger = proof_only(cell.ledger.with_delivery(consumer, value))
+    return :served(consumer)
+  }
+
   cell.is_full = true
   :stored
 }
@@ -155,7 +195,30 @@ pub spec fn Memory.is_queued(self, slot: Slot) -> Bool {
   any address in 0..@size() { @waiters(address).has(slot) }
 }
 
-spec fn Memory.differs_only_at(self, address: Int, before: Memory) -> Bool {
+pub spec fn Memory.ledger(self, address: Size) -> Ledger {
+  require address < @size()
+
+  @cells[address].ledger
+}
+
+// The values that haven't been taken are the one in the word and then the waiting producers'. The
+// consumers that haven't been served are the ones that wait.
+spec fn Cell.agrees_with_ledger(self, offers: [u32; slot_count]) -> Bool {
+  opaque
+  taken = @ledger.deliveries.size
+  queue = @waiters.order
+  if @is_full {
+    @ledger.values.size == taken + 1 + queue.size
+      and @ledger.values[taken] == @value
+      and every i, slot in queue { @ledger.values[taken + 1 + i] == offers[slot] }
+  } else {
+    @ledger.values.size == taken
+      and @ledger.consumers.size == taken + queue.size
+      and every i, slot in queue { @ledger.consumers[taken + i] == slot }
+  }
+}
+
+pub spec fn Memory.differs_only_at(self, address: Int, before: Memory) -> Bool {
   @cells.size == before.cells.size
     and every other in 0..@cells.size { other == address or @cells[other] == before.cells[other] }
 }
