@@ -117,8 +117,28 @@ fn Core.issue(edit self, slot: Slot) fails BadAddress {
   proved require @is_issuing(slot)
   proved require @threads[slot].pc < @code.size, @threads[slot].usage.issued <= @cycle
   spec instruction = (old @code)[(old @threads)[slot].pc]
+  spec word = (old @threads)[slot].registers[instruction.a] +% instruction.immediate
+  spec operand = (old @threads)[slot].registers[instruction.b]
 
   claim never panics
+  claim fails == (uses_memory(instruction.opcode) and word >= @config.memory_words)
+  claim if fails bad {
+    bad == BadAddress { slot, pc: (old @threads)[slot].pc, address: word }
+      and identical(@memory, old @memory)
+  }
+
+  claim @threads[slot].pc == (old @threads)[slot].next_pc(instruction)
+    or instruction.opcode == :halt
+  claim if succeeds {
+    match instruction.opcode {
+      :load => @has_loaded(old self, word, slot, instruction.d)
+      :store => @has_stored(old self, word, operand)
+      :consume => @has_consumed(old self, word, slot)
+      :produce => @has_produced(old self, word, operand)
+      else => identical(@memory, old @memory)
+    }
+  }
+
   claim @keeps_time(old self, instruction.opcode)
   claim @keeps_threads(old self, slot, instruction.opcode)
   claim @keeps_order(old self)
@@ -174,9 +194,11 @@ fn Core.checked(self, slot: Slot, address: u32) -> u32 fails BadAddress {
 
 fn Core.load(edit self, slot: Slot, address: u32, destination: Register) {
   proved require @is_executing(slot, :load), address < @memory.size()
+  proved require destination == @code[@threads[slot].pc - 1].d
   claim never panics
   claim @has_executed(old self)
   claim @keeps_time(old self, :load), @keeps_threads(old self, slot, :load), @keeps_order(old self)
+  claim @has_loaded(old self, address, slot, destination)
 
   @deliver(slot, destination, @memory.word(address).value)
 }
@@ -188,6 +210,7 @@ fn Core.store(edit self, slot: Slot, address: u32, value: u32) {
   claim @keeps_time(old self, :store),
     @keeps_threads(old self, slot, :store),
     @keeps_order(old self)
+  claim @has_stored(old self, address, value)
 
   @memory.store(address, value)
   @scheduler.launch(slot, @config.memory_latency)
@@ -195,11 +218,13 @@ fn Core.store(edit self, slot: Slot, address: u32, value: u32) {
 
 fn Core.consume(edit self, slot: Slot, address: u32, destination: Register) {
   proved require @is_executing(slot, :consume), address < @memory.size()
+  proved require destination == @code[@threads[slot].pc - 1].d
   claim never panics
   claim @has_executed(old self)
   claim @keeps_time(old self, :consume),
     @keeps_threads(old self, slot, :consume),
     @keeps_order(old self)
+  claim @has_consumed(old self, address, slot)
 
   match @memory.consume(address, slot) {
     :waits => @begin_wait(slot, :full_word(address))
@@ -224,6 +249,7 @@ fn Core.produce(edit self, slot: Slot, address: u32, value: u32) {
   claim @keeps_time(old self, :produce),
     @keeps_threads(old self, slot, :produce),
     @keeps_order(old self)
+  claim @has_produced(old self, address, value)
 
   match @memory.produce(address, slot, value) {
     :waits => @begin_wait(slot, :empty_word(address))
@@ -256,6 +282,7 @@ fn Core.spawn(edit self, parent: Slot, entry: u32) {
   claim @keeps_time(old self, :spawn),
     @keeps_threads(old self, parent, :spawn),
     @keeps_order(old self)
+  claim identical(@memory, old @memory)
 
   child = @free_slots.first_from(0) else {
     @spawners.push(parent, edit @spawner_links)
@@ -271,6 +298,7 @@ fn Core.halt(edit self, slot: Slot) {
   claim never panics
   claim @has_executed(old self)
   claim @keeps_time(old self, :halt), @keeps_threads(old self, slot, :halt), @keeps_order(old self)
+  claim identical(@memory, old @memory)
 
   parent = @spawners.pop(@spawner_links) else return @free_slots.add(slot)
   spawn = @code[@end_wait(parent)]

@@ -46,4 +46,77 @@ spec fn Core.keeps_order(self, before: Core) -> Bool {
   }
 }
 
+// A consume or a produce is entered in its word's ledger, whose rule then says who gets what.
+spec fn Core.has_consumed(self, before: Core, address: u32, consumer: Slot) -> Bool {
+  @has_delivered(before, address)
+    and @memory.ledger(address).consumers == before.memory.ledger(address).consumers + [consumer]
+    and @memory.ledger(address).values == before.memory.ledger(address).values
+}
+
+spec fn Core.has_produced(self, before: Core, address: u32, value: u32) -> Bool {
+  @has_delivered(before, address)
+    and @memory.ledger(address).values == before.memory.ledger(address).values + [value]
+    and @memory.ledger(address).consumers == before.memory.ledger(address).consumers
+}
+
+// If the ledger has a new delivery, its thread goes on, with the value in the register that its
+// consume names. No other register or word changes.
+spec fn Core.has_delivered(self, before: Core, address: u32) -> Bool {
+  if address >= before.memory.size() or not @memory.differs_only_at(address, before.memory) {
+    return false
+  }
+
+  added = @memory.ledger(address).deliveries.get(before.memory.ledger(address).deliveries.size)
+  every slot in 0..slot_count {
+    if added is some(delivery) and delivery.consumer == slot {
+      @scheduler.is_active(slot)
+        and @code.get(@threads[slot].pc - 1) is some(consume)
+        and consume.opcode == :consume
+        and @threads[slot].has_written(before.threads[slot], consume.d, delivery.value)
+    } else {
+      @threads[slot].registers == before.threads[slot].registers
+    }
+  }
+}
+
+spec fn Core.has_stored(self, before: Core, address: u32, value: u32) -> Bool {
+  address < before.memory.size()
+    and @memory.differs_only_at(address, before.memory)
+    and @memory.word(address).value == value
+    and @memory.ledger(address) == before.memory.ledger(address).overwritten(value)
+}
+
+spec fn Core.has_loaded(
+  self,
+  before: Core,
+  address: u32,
+  slot: Slot,
+  destination: Register,
+) -> Bool {
+  address < @memory.size()
+    and identical(@memory, before.memory)
+    and @threads[slot].has_written(before.threads[slot], destination, @memory.word(address).value)
+}
+
+spec fn Thread.has_written(self, before: Thread, destination: Register, value: u32) -> Bool {
+  @registers[0] == 0 and every register in 1..register_count {
+    @registers[register] == if register == destination { value } else { before.registers[register] }
+  }
+}
+
+spec fn Thread.next_pc(self, instruction: Instruction) -> Int {
+  left = @registers[instruction.a]
+  right = @registers[instruction.b]
+  is_taken = match instruction.opcode {
+    :jump => true
+    :branch_equal => left == right
+    :branch_unequal => left != right
+    :branch_less => left < right
+    :branch_at_least => left >= right
+    else => false
+  }
+
+  if is_taken { instruction.immediate } else { @pc + 1 }
+}
+
 spec fn uses_memory(opcode: Opcode) -> Bool { opcode is :load | :store | :consume | :produce }
