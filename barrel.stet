@@ -49,6 +49,9 @@ pub fn assemble(source: Str) -> List<u8> fails InvalidLine { assembler.assemble(
 pub fn run(program: [u8], input: [u32] = [], config: Config = Config {}) -> Report
     fails InvalidProgram | InputTooLarge | Unfinished {
   claim never panics
+  claim terminates
+  claim if succeeds { config.allows(result) }
+  claim if fails Unfinished(stop) { config.allows(stop.report) and config.explains(stop) }
 
   run_traced(program, input, config, _ => {})
 }

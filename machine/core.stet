@@ -9,8 +9,9 @@ import ./queue { Links, Queue }
 import ./report { BadAddress, Cause, Issue, Need, Output, Report, SlotUsage, Unfinished, Waiter }
 import ./scheduler { Latency, Scheduler }
 import ./slots { Slot, SlotSet, slot_count }
+import ./timeline { turn_count }
 
-part effects, invariants
+part effects, endings, invariants
 
 pub type SlotCount = Int where 1 <= it <= slot_count
 
@@ -65,6 +66,8 @@ pub fn run(take program: Program, input: [u32], config: Config, on_issue: fn(Iss
     fails Unfinished {
   require input.size <= config.memory_words
   claim never panics
+  claim if succeeds { config.allows(result) }
+  claim if fails stop { config.allows(stop.report) and config.explains(stop) }
 
   var free_slots = SlotSet.empty()
   for slot in 1..config.thread_slots { free_slots.add(slot) }
@@ -86,13 +89,31 @@ fn Core.run_cycles(edit self, on_issue: fn(Issue)) fails Cause {
   proved require @cycle == 0, @is_sound(0), @scheduler.timeline == [none]
   proved require every thread in @threads { thread.usage.issued == 0 }
   claim never panics
+  claim terminates
+  claim @config == old @config and @fits_config() and @cycle <= @config.cycle_limit()
   claim every thread in @threads { thread.counts_fit(@cycle) }
+  claim @issues_are_counted()
+
+  // A run finishes only once every thread has halted, and stops early only for the cause it gives.
+  claim if succeeds {
+    every slot in 0..@config.thread_slots { @free_slots.has(slot) }
+  }
+
+  claim if fails :out_of_cycles { @cycle == @config.cycle_limit() and @scheduler.has_work() }
+  claim if fails :bad_address(bad) { bad.address >= @config.memory_words }
+  claim if fails :deadlock(stuck) {
+    not @scheduler.has_work()
+      and not stuck.is_empty()
+      and every waiter in stuck { @is_stuck(waiter) }
+  }
 
   max_cycles = @config.max_cycles else longest_run
   while @scheduler.has_work() {
     invariant 0 <= @cycle <= max_cycles and @is_sound(@cycle)
     invariant @scheduler.timeline[@cycle] is none
     invariant every thread in @threads { thread.usage.issued <= @cycle }
+    invariant @config == old @config and @issues_are_counted()
+    decreases max_cycles - @cycle
 
     if @cycle == max_cycles { fail :out_of_cycles }
     if @scheduler.pick() is some(slot) {
@@ -142,6 +163,7 @@ fn Core.issue(edit self, slot: Slot) fails BadAddress {
   claim @keeps_time(old self, instruction.opcode)
   claim @keeps_threads(old self, slot, instruction.opcode)
   claim @keeps_order(old self)
+  claim @scheduler.timeline == old @scheduler.timeline
   claim @code == old @code, @config == old @config, @cycle == old @cycle
   claim if succeeds { @is_sound(@cycle + 1) } else { @is_issuing(slot) }
   claim every other in 0..slot_count {
@@ -338,10 +360,18 @@ fn Core.end_wait(edit self, slot: Slot) -> Size {
 fn Core.into_report(take self) -> Report {
   proved require every thread in @threads { thread.counts_fit(@cycle) }
   claim never panics
+  claim result.cycles == @cycle and result.outputs == @outputs
+  claim result.memory.size == @memory.size()
+  claim every address, word in result.memory { word == @memory.word(address) }
+  claim result.slots.size == @config.thread_slots
+  claim every slot, usage in result.slots { usage.issued == @threads[slot].usage.issued }
 
   // A wait that the end of the run cut short counts too.
   for slot in 0..slot_count {
     invariant every thread in @threads { thread.counts_fit(@cycle) }
+    invariant every other, thread in @threads {
+      thread.usage.issued == (old @threads)[other].usage.issued
+    }
 
     if @threads[slot].waiting is not none { _ = @end_wait(slot) }
   }

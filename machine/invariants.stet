@@ -131,6 +131,13 @@ spec fn opcode_with(need: Need) -> Opcode {
   }
 }
 
+// Every cycle that the scheduler gave a thread was spent on one of its instructions.
+spec fn Core.issues_are_counted(self) -> Bool {
+  every slot in 0..slot_count {
+    @threads[slot].usage.issued == turn_count(@scheduler.timeline, slot)
+  }
+}
+
 // These grow no faster than the cycles go by, so they can't overflow.
 spec fn Thread.counts_fit(self, cycles: Int) -> Bool {
   0 <= @usage.threads <= cycles + 1

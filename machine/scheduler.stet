@@ -4,7 +4,7 @@
 // launch when it's served, so waiting costs nothing.
 
 import ./slots { Slot, SlotSet, distance, slot_count }
-import ./timeline { Turn, has_no_overlap, is_busy, is_clear_by, is_fair, unused }
+import ./timeline { Turn, has_no_overlap, is_busy, is_clear_by, is_fair, turn_count, unused }
 
 // The number of cycles from an instruction's issue to the earliest issue of the thread's next one.
 // It's at least 2, so that no thread issues twice in a row. The upper limit keeps the wheel
@@ -159,6 +159,10 @@ internal fn Scheduler.pick(edit self) -> Slot? {
   claim @wheel == old @wheel and @hand == old @hand and @next_turns == old @next_turns
   claim if result is none { @scan_start == old @scan_start }
 
+  claim every slot in 0..slot_count {
+    turn_count(@timeline, slot) == turn_count(old @timeline, slot) + Int(result == slot)
+  }
+
   picked = try @ready.first_from(@scan_start)
   @ready.remove(picked)
   @scan_start = (picked + 1) % slot_count
@@ -204,6 +208,9 @@ internal fn Scheduler.tick(edit self) {
 
   claim @is_later_by(1, old self)
   claim @active == old @active and @scan_start == old @scan_start
+  claim every slot in 0..slot_count {
+    turn_count(@timeline, slot) == turn_count(old @timeline, slot)
+  }
 
   @hand = @entry_after(1)
   @ready.add_all(replace(edit @wheel[@hand], SlotSet.empty()))
@@ -220,6 +227,10 @@ internal fn Scheduler.skip_quiet_cycles(edit self, limit: Int) -> Size {
   claim identical(self, Scheduler { ..old self, hand: @hand, timeline: @timeline })
   claim every cycles in 1..=result {
     every slot in 0..slot_count { not (old self).is_due(slot, cycles) }
+  }
+
+  claim every slot in 0..slot_count {
+    turn_count(@timeline, slot) == turn_count(old @timeline, slot)
   }
 
   coming = @wheel[@hand + 1..].first_items(limit)

@@ -48,3 +48,7 @@ pub spec fn unused(cycles: Size) -> [Turn?] {
 
   range_list(0, cycles).map(_ => none)
 }
+
+pub spec fn turn_count(timeline: [Turn?], slot: Slot) -> Int {
+  timeline.count(entry => entry?.slot == slot)
+}

@@ -1,0 +1,36 @@
+// What's true when a run ends.
+
+part of core
+
+spec fn Config.cycle_limit(self) -> Int { @max_cycles else longest_run }
+
+// Whether a report is of a machine of this size, and of a run within its limit.
+pub spec fn Config.allows(self, report: Report) -> Bool {
+  report.cycles <= @cycle_limit()
+    and report.memory.size == @memory_words
+    and report.slots.size == @thread_slots
+}
+
+// Whether the report of an unfinished run bears out its cause.
+pub spec fn Config.explains(self, stop: Unfinished) -> Bool {
+  match stop.cause {
+    :out_of_cycles => stop.report.cycles == @cycle_limit()
+    :bad_address(bad) => bad.address >= @memory_words
+    :deadlock(waiters) => not waiters.is_empty() and every waiter in waiters {
+      match waiter.need {
+        :full_word(address) => stop.report.memory.get(address) is some(word) and not word.is_full
+        :empty_word(address) => stop.report.memory.get(address) is some(word) and word.is_full
+        :free_slot => true  // A report doesn't show which slots are free, but is_stuck covers it.
+      }
+    }
+  }
+}
+
+// Whether this thread really is waiting, for something that it can't have.
+spec fn Core.is_stuck(self, waiter: Waiter) -> Bool {
+  @threads[waiter.slot].waiting == waiter and match waiter.need {
+    :full_word(address) => address < @memory.size() and not @memory.word(address).is_full
+    :empty_word(address) => address < @memory.size() and @memory.word(address).is_full
+    :free_slot => every slot in 0..slot_count { not @free_slots.has(slot) }
+  }
+}
