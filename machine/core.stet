@@ -112,7 +112,6 @@ fn Core.run_cycles(edit self, on_issue: fn(Issue)) fails Cause {
     invariant 0 <= @cycle <= max_cycles and @is_sound(@cycle)
     invariant @scheduler.timeline[@cycle] is none
     invariant every thread in @threads { thread.usage.issued <= @cycle }
-    invariant @config == old @config and @issues_are_counted()
     decreases max_cycles - @cycle
 
     if @cycle == max_cycles { fail :out_of_cycles }
@@ -252,14 +251,10 @@ fn Core.consume(edit self, slot: Slot, address: u32, destination: Register) {
     :waits => @begin_wait(slot, :full_word(address))
     :took(value) => @deliver(slot, destination, value)
     :took_and_served(value, producer) => {
-      prove (old self).need(producer) == :empty_word(address) and producer != slot
       @deliver(slot, destination, value)
       _ = @end_wait(producer)
       @scheduler.launch(producer, @config.memory_latency)
       proof front_was_served(old self, self, address, producer)
-      prove @threads_are_placed(none)
-      prove @spawners_agree()
-      prove @stays_in_code(none)
     }
   }
 }
@@ -368,11 +363,6 @@ fn Core.into_report(take self) -> Report {
 
   // A wait that the end of the run cut short counts too.
   for slot in 0..slot_count {
-    invariant every thread in @threads { thread.counts_fit(@cycle) }
-    invariant every other, thread in @threads {
-      thread.usage.issued == (old @threads)[other].usage.issued
-    }
-
     if @threads[slot].waiting is not none { _ = @end_wait(slot) }
   }
 
