@@ -50,6 +50,8 @@ pub fn run(program: [u8], input: [u32] = [], config: Config = Config {}) -> Repo
     fails InvalidProgram | InputTooLarge | Unfinished {
   claim never panics
   claim terminates
+  claim if fails InvalidProgram(_) { format.decode(program) fails }
+  claim if fails InputTooLarge(_) { input.size > config.memory_words }
   claim if succeeds { config.allows(result) }
   claim if fails Unfinished(stop) { config.allows(stop.report) and config.explains(stop) }
 

@@ -2,6 +2,8 @@
 //
 // An instruction takes effect in the cycle in which it issues, and its latency only delays its own
 // thread. Every access has the same latency, so accesses reach memory in the order they issued.
+//
+// The claims here use terms that this module's parts define. Those have no code that runs.
 
 import ../program/format { Instruction, Opcode, Program, Register, is_runnable, register_count }
 import ./memory { Memory }
@@ -147,6 +149,7 @@ fn Core.issue(edit self, slot: Slot) fails BadAddress {
       and identical(@memory, old @memory)
   }
 
+  // A halt is left out because a waiting spawn may take over its slot.
   claim @threads[slot].pc == (old @threads)[slot].next_pc(instruction)
     or instruction.opcode == :halt
   claim if succeeds {
@@ -159,9 +162,7 @@ fn Core.issue(edit self, slot: Slot) fails BadAddress {
     }
   }
 
-  claim @keeps_time(old self, instruction.opcode)
-  claim @keeps_threads(old self, slot, instruction.opcode)
-  claim @keeps_order(old self)
+  claim @keeps_rules(old self, slot, instruction.opcode)
   claim @scheduler.timeline == old @scheduler.timeline
   claim @code == old @code, @config == old @config, @cycle == old @cycle
   claim if succeeds { @is_sound(@cycle + 1) } else { @is_issuing(slot) }
@@ -218,7 +219,7 @@ fn Core.load(edit self, slot: Slot, address: u32, destination: Register) {
   proved require destination == @code[@threads[slot].pc - 1].d
   claim never panics
   claim @has_executed(old self)
-  claim @keeps_time(old self, :load), @keeps_threads(old self, slot, :load), @keeps_order(old self)
+  claim @keeps_rules(old self, slot, :load)
   claim @has_loaded(old self, address, slot, destination)
 
   @deliver(slot, destination, @memory.word(address).value)
@@ -228,9 +229,7 @@ fn Core.store(edit self, slot: Slot, address: u32, value: u32) {
   proved require @is_executing(slot, :store), address < @memory.size()
   claim never panics
   claim @has_executed(old self)
-  claim @keeps_time(old self, :store),
-    @keeps_threads(old self, slot, :store),
-    @keeps_order(old self)
+  claim @keeps_rules(old self, slot, :store)
   claim @has_stored(old self, address, value)
 
   @memory.store(address, value)
@@ -242,9 +241,7 @@ fn Core.consume(edit self, slot: Slot, address: u32, destination: Register) {
   proved require destination == @code[@threads[slot].pc - 1].d
   claim never panics
   claim @has_executed(old self)
-  claim @keeps_time(old self, :consume),
-    @keeps_threads(old self, slot, :consume),
-    @keeps_order(old self)
+  claim @keeps_rules(old self, slot, :consume)
   claim @has_consumed(old self, address, slot)
 
   match @memory.consume(address, slot) {
@@ -263,9 +260,7 @@ fn Core.produce(edit self, slot: Slot, address: u32, value: u32) {
   proved require @is_executing(slot, :produce), address < @memory.size()
   claim never panics
   claim @has_executed(old self)
-  claim @keeps_time(old self, :produce),
-    @keeps_threads(old self, slot, :produce),
-    @keeps_order(old self)
+  claim @keeps_rules(old self, slot, :produce)
   claim @has_produced(old self, address, value)
 
   match @memory.produce(address, slot, value) {
@@ -296,9 +291,7 @@ fn Core.spawn(edit self, parent: Slot, entry: u32) {
   proved require @is_executing(parent, :spawn), entry < @code.size
   claim never panics
   claim @has_executed(old self)
-  claim @keeps_time(old self, :spawn),
-    @keeps_threads(old self, parent, :spawn),
-    @keeps_order(old self)
+  claim @keeps_rules(old self, parent, :spawn)
   claim identical(@memory, old @memory)
 
   child = @free_slots.first_from(0) else {
@@ -314,16 +307,19 @@ fn Core.halt(edit self, slot: Slot) {
   proved require @is_executing(slot, :halt)
   claim never panics
   claim @has_executed(old self)
-  claim @keeps_time(old self, :halt), @keeps_threads(old self, slot, :halt), @keeps_order(old self)
+  claim @keeps_rules(old self, slot, :halt)
   claim identical(@memory, old @memory)
 
   parent = @spawners.pop(@spawner_links) else return @free_slots.add(slot)
+  prove every other in @spawners.order { @arrival(parent) < @arrival(other) }
   spawn = @code[@end_wait(parent)]
   prove spawn.opcode == :spawn and spawn.immediate < @code.size
   @start_child(parent, slot, spawn.immediate)
+  prove @ends_only_wait_of(parent, old self)
   prove @threads_are_placed(none)
   prove @spawners_agree()
   prove @word_queues_agree()
+  prove @keeps_order(old self)
   prove @stays_in_code(none)
 }
 

@@ -3,6 +3,10 @@
 
 part of core
 
+spec fn Core.keeps_rules(self, before: Core, issuer: Slot, opcode: Opcode) -> Bool {
+  @keeps_time(before, opcode) and @keeps_threads(before, issuer, opcode) and @keeps_order(before)
+}
+
 // The scheduler's rules say how a ready thread is treated, and this says when a thread is ready:
 // exactly one latency after its instruction takes effect. Nothing disturbs it in the meantime.
 spec fn Core.keeps_time(self, before: Core, opcode: Opcode) -> Bool {

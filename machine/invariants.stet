@@ -17,11 +17,13 @@ spec fn Core.is_issuing(self, slot: Slot) -> Bool {
     and every thread in @threads { thread.counts_fit(@cycle) }
 }
 
+// The same, once the thread has fetched an instruction with this opcode.
 spec fn Core.is_executing(self, slot: Slot, opcode: Opcode) -> Bool {
   pc = @threads[slot].pc
   @is_issuing(slot) and 0 < pc <= @code.size and @code[pc - 1].opcode == opcode
 }
 
+// The core once that instruction has taken effect, or has joined a queue.
 spec fn Core.has_executed(self, before: Core) -> Bool {
   @code == before.code
     and @config == before.config
@@ -145,6 +147,12 @@ spec fn Thread.counts_fit(self, cycles: Int) -> Bool {
     and if @waiting is some(waiter) { @usage.waited <= waiter.since < cycles }
 }
 
+spec fn Core.ends_only_wait_of(self, served: Slot, before: Core) -> Bool {
+  every slot in 0..slot_count {
+    @threads[slot].waiting == if slot == served { none } else { before.threads[slot].waiting }
+  }
+}
+
 // Serving the thread at the front of a word's queue keeps all the queues right.
 proof fn front_was_served(before: Core, after: Core, address: u32, front: Slot) {
   require address < before.memory.size(), after.memory.differs_only_at(address, before.memory)
@@ -153,10 +161,7 @@ proof fn front_was_served(before: Core, after: Core, address: u32, front: Slot) 
   require after.memory.waiters(address) == before.memory.waiters(address)[1..]
   require after.memory.word(address).is_full == before.memory.word(address).is_full
   require after.spawners.order == before.spawners.order
-  require every slot in 0..slot_count {
-    after.threads[slot].waiting == if slot == front { none } else { before.threads[slot].waiting }
-  }
-
+  require after.ends_only_wait_of(front, before)
   claim after.word_queues_agree()
   claim after.queues_are_ordered()
   claim after.keeps_order(before)

@@ -74,6 +74,11 @@ pub fn Memory.size(self) -> Size { @cells.size }
 
 pub fn Memory.word(self, address: Size) -> Word {
   require address < @size()
+  spec ledger = @cells[address].ledger
+
+  // A word is full just when it has a value that nobody has taken, and then it shows the oldest.
+  claim ledger.values.get(ledger.deliveries.size)
+    == if result.is_full { result.value } else { none }
 
   Word { value: @cells[address].value, is_full: @cells[address].is_full }
 }

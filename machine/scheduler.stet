@@ -107,7 +107,11 @@ pub fn Scheduler.new(longest: Latency) -> Scheduler {
 }
 
 // Whether some thread can still issue, now or in a later cycle.
-pub fn Scheduler.has_work(self) -> Bool { not @active.is_empty() }
+pub fn Scheduler.has_work(self) -> Bool {
+  claim result == any slot in 0..slot_count { @is_active(slot) }
+
+  not @active.is_empty()
+}
 
 pub spec fn Scheduler.longest_latency(self) -> Int { @wheel.size - 1 }
 

@@ -14,7 +14,8 @@ pub spec fn is_clear_by(timeline: [Turn?], slot: Slot, cycle: Int) -> Bool {
   }
 }
 
-// Each thread issued only once its previous instruction had completed.
+// Each thread issued only once its previous instruction had completed, which takes at least 2
+// cycles. The core's claims give the exact latency.
 pub spec fn has_no_overlap(timeline: [Turn?]) -> Bool {
   every cycle, entry in timeline {
     if entry is some(turn) {
