@@ -44,3 +44,14 @@ test "any operands are assembled or refused, without a panic" (
   bytes = assemble("{opcode.mnemonic} {operands.join(",")}") catch _ { return }
   expect bytes.size % 8 == 0
 }
+
+test "every register and every bit of a number is kept" (
+  d: Register,
+  a: Register,
+  b: Register,
+  n: u32,
+) {
+  number = each("{n}", "0x{n.hex(8)}")
+  expect assemble("add r{d}, r{a}, r{b} + {number}") == concat([[2, d, a, b], n.le_bytes()])
+  expect assemble("store r{b}, [r{a} + {number}]") == concat([[16, 0, a, b], n.le_bytes()])
+}

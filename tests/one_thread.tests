@@ -73,6 +73,13 @@ test "a run may take exactly max_cycles" {
   expect stop.cause == :out_of_cycles and stop.report.cycles == limit
 }
 
+test "a limit's message names its setting" {
+  stop = unfinished("top: jump top", config: Config { ..small, max_cycles: 5 })
+  expect "{stop}" == "stopped after 5 cycles: the run reached max_cycles"
+  refusal = InputTooLarge { input_words: 9, memory_words: 8 }
+  expect "{refusal}" == "the input has 9 words, but memory_words is 8"
+}
+
 test "the input has to fit in memory" {
   expect finished("halt", [1; 8]).memory.all(word => word.is_full)
   expect finished("halt", [1; 9]) fails InputTooLarge { input_words: 9, memory_words: 8 }

@@ -14,6 +14,16 @@ test "a child starts with a copy of its parent's registers" {
     == [Output { cycle: 4, slot: 1, value: 7 }, Output { cycle: 7, slot: 0, value: 8 }]
 }
 
+test "each register keeps its own value, in a parent and in its child" {
+  var source = ""
+  for n in 1..16 { source.add("add r{n}, r{n - 1}, 0x10000001\n") }
+  source.add("spawn show\nshow:")
+  for n in 0..16 { source.add("emit r{n}\n") }
+  slot = each(0, 1)
+  outputs = finished("{source}halt").outputs.filter(output => output.slot == slot)
+  expect outputs.map(output => output.value) == List.filled_by(16, n => u32(n * 0x1000_0001))
+}
+
 test "spawns wait for a slot, and are served in arrival order" {
   source = """
     spawn early
