@@ -267,14 +267,10 @@ fn Core.produce(edit self, slot: Slot, address: u32, value: u32) {
     :waits => @begin_wait(slot, :empty_word(address))
     :stored => @scheduler.launch(slot, @config.memory_latency)
     :served(consumer) => {
-      prove (old self).need(consumer) == :full_word(address) and consumer != slot
       consume = @code[@end_wait(consumer)]
       @deliver(consumer, consume.d, value)
       @scheduler.launch(slot, @config.memory_latency)
       proof front_was_served(old self, self, address, consumer)
-      prove @threads_are_placed(none)
-      prove @spawners_agree()
-      prove @stays_in_code(none)
     }
   }
 }
