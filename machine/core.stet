@@ -149,9 +149,16 @@ fn Core.issue(edit self, slot: Slot) fails BadAddress {
       and identical(@memory, old @memory)
   }
 
-  // A halt is left out because a waiting spawn may take over its slot.
+  // The thread moves on, and only its destination register can change. A halt is left out because
+  // a waiting spawn may take over its slot.
   claim @threads[slot].pc == (old @threads)[slot].next_pc(instruction)
     or instruction.opcode == :halt
+  claim every register in 1..register_count {
+    @threads[slot].registers[register] == (old @threads)[slot].registers[register]
+      or (has_destination(instruction.opcode) and register == instruction.d)
+      or instruction.opcode == :halt
+  }
+
   claim if succeeds {
     match instruction.opcode {
       :load => @has_loaded(old self, word, slot, instruction.d)

@@ -4,7 +4,10 @@
 part of core
 
 spec fn Core.keeps_rules(self, before: Core, issuer: Slot, opcode: Opcode) -> Bool {
-  @keeps_time(before, opcode) and @keeps_threads(before, issuer, opcode) and @keeps_order(before)
+  @keeps_time(before, opcode)
+    and @keeps_threads(before, issuer, opcode)
+    and @keeps_others(before, issuer, opcode)
+    and @keeps_order(before)
 }
 
 // The scheduler's rules say how a ready thread is treated, and this says when a thread is ready:
@@ -26,6 +29,17 @@ spec fn Core.keeps_threads(self, before: Core, issuer: Slot, opcode: Opcode) -> 
   every slot in 0..slot_count {
     if @free_slots.has(slot) != before.free_slots.has(slot) {
       if @free_slots.has(slot) { opcode == :halt and slot == issuer } else { opcode == :spawn }
+    }
+  }
+}
+
+// No thread is moved by another's instruction, so one that's served goes on from where it waited,
+// and never repeats its access. Only a produce writes to another's register, as has_delivered says.
+spec fn Core.keeps_others(self, before: Core, issuer: Slot, opcode: Opcode) -> Bool {
+  every slot in 0..slot_count {
+    if slot != issuer and not before.free_slots.has(slot) {
+      @threads[slot].pc == before.threads[slot].pc
+        and (opcode == :produce or @threads[slot].registers == before.threads[slot].registers)
     }
   }
 }
@@ -122,5 +136,7 @@ spec fn Thread.next_pc(self, instruction: Instruction) -> Int {
 
   if is_taken { instruction.immediate } else { @pc + 1 }
 }
+
+spec fn has_destination(opcode: Opcode) -> Bool { opcode.operands.has(:register_d) }
 
 spec fn uses_memory(opcode: Opcode) -> Bool { opcode is :load | :store | :consume | :produce }
