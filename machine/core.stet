@@ -165,10 +165,13 @@ fn Core.issue(edit self, slot: Slot) fails BadAddress {
       :store => @has_stored(old self, word, operand)
       :consume => @has_consumed(old self, word, slot)
       :produce => @has_produced(old self, word, operand)
-      else => identical(@memory, old @memory)
+      :spawn => @has_spawned(old self, slot, instruction.immediate)
+      :halt => @has_halted(old self, slot)
+      else => @scheduler.is_active(slot)
     }
   }
 
+  claim uses_memory(instruction.opcode) or identical(@memory, old @memory)
   claim @keeps_rules(old self, slot, instruction.opcode)
   claim @scheduler.timeline == old @scheduler.timeline
   claim @code == old @code, @config == old @config, @cycle == old @cycle
@@ -295,6 +298,7 @@ fn Core.spawn(edit self, parent: Slot, entry: u32) {
   claim never panics
   claim @has_executed(old self)
   claim @keeps_rules(old self, parent, :spawn)
+  claim @has_spawned(old self, parent, entry)
   claim identical(@memory, old @memory)
 
   child = @free_slots.first_from(0) else {
@@ -311,6 +315,7 @@ fn Core.halt(edit self, slot: Slot) {
   claim never panics
   claim @has_executed(old self)
   claim @keeps_rules(old self, slot, :halt)
+  claim @has_halted(old self, slot)
   claim identical(@memory, old @memory)
 
   parent = @spawners.pop(@spawner_links) else return @free_slots.add(slot)

@@ -24,9 +24,13 @@ spec fn Core.keeps_time(self, before: Core, opcode: Opcode) -> Bool {
   }
 }
 
-// Only a halt ends a thread, and only a spawn takes a free slot.
+// Only a halt ends a thread or serves a waiting spawn, and only a spawn takes a free slot.
 spec fn Core.keeps_threads(self, before: Core, issuer: Slot, opcode: Opcode) -> Bool {
-  every slot in 0..slot_count {
+  keeps_spawners = every slot in 0..slot_count {
+    if before.need(slot) is some(:free_slot) { @need(slot) is some(:free_slot) }
+  }
+
+  (keeps_spawners or opcode == :halt) and every slot in 0..slot_count {
     if @free_slots.has(slot) != before.free_slots.has(slot) {
       if @free_slots.has(slot) { opcode == :halt and slot == issuer } else { opcode == :spawn }
     }
@@ -114,6 +118,36 @@ spec fn Core.has_loaded(
   address < @memory.size()
     and identical(@memory, before.memory)
     and @threads[slot].has_written(before.threads[slot], destination, @memory.word(address).value)
+}
+
+// A spawn starts one thread, in the lowest free slot, and only waits if there's none.
+spec fn Core.has_spawned(self, before: Core, parent: Slot, entry: u32) -> Bool {
+  child = before.free_slots.first_from(0)
+  takes_one_slot = every slot in 0..slot_count {
+    @free_slots.has(slot) == (before.free_slots.has(slot) and child != slot)
+  }
+
+  takes_one_slot
+    and if child is some(slot) {
+      @has_started(before, parent, slot, entry)
+    } else {
+      @need(parent) is some(:free_slot)
+    }
+}
+
+// A halt frees its slot, or hands it to the child of the spawn that has waited longest.
+spec fn Core.has_halted(self, before: Core, slot: Slot) -> Bool {
+  parent = before.spawners.order.first() else return @free_slots.has(slot)
+  @spawners.order == before.spawners.order[1..]
+    and before.code.get(before.threads[parent].pc - 1) is some(spawn)
+    and @has_started(before, parent, slot, spawn.immediate)
+}
+
+spec fn Core.has_started(self, before: Core, parent: Slot, child: Slot, entry: u32) -> Bool {
+  @scheduler.is_active(parent)
+    and @scheduler.is_active(child)
+    and @threads[child].pc == entry
+    and @threads[child].registers == before.threads[parent].registers
 }
 
 spec fn Thread.has_written(self, before: Thread, destination: Register, value: u32) -> Bool {
