@@ -50,10 +50,20 @@ pub fn run(program: [u8], input: [u32] = [], config: Config = Config {}) -> Repo
     fails InvalidProgram | InputTooLarge | Unfinished {
   claim never panics
   claim terminates
-  claim if fails InvalidProgram(_) { format.decode(program) fails }
+  claim (fails InvalidProgram(_)) == (format.decode(program) fails)
   claim if fails InputTooLarge(_) { input.size > config.memory_words }
   claim if succeeds { config.allows(result) }
   claim if fails Unfinished(stop) { config.allows(stop.report) and config.explains(stop) }
+
+  // The core is given just what the caller gave, and the caller gets just what the core gave back.
+  claim before core.run(decoded, words, machine, _) {
+    format.spells(program, decoded.code) and words == input and machine == config
+  }
+
+  claim if succeeds { last core.run returned ended and ended == result }
+  claim if fails Unfinished(stop) {
+    any core.run failed ended { ended == stop }
+  }
 
   run_traced(program, input, config, _ => {})
 }

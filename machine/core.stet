@@ -71,8 +71,21 @@ pub fn run(take program: Program, input: [u32], config: Config, on_issue: fn(Iss
   claim if succeeds { config.allows(result) }
   claim if fails stop { config.allows(stop.report) and config.explains(stop) }
 
+  // The core runs once, from the start, and the caller is told how that ended.
+  claim before Core.run_cycles(started, _) { started.is_at_start(program.code, input, config) }
+  claim Core.run_cycles.calls.size == 1
+  claim every Core.run_cycles(ended, _) returned _ { succeeds and ended.is_shown_by(result) }
+  claim every Core.run_cycles(ended, _) failed cause {
+    if fails stop { stop.cause == cause and ended.is_shown_by(stop.report) } else { false }
+  }
+
   var free_slots = SlotSet.empty()
-  for slot in 1..config.thread_slots { free_slots.add(slot) }
+  for slot in 1..config.thread_slots {
+    invariant every other in 0..slot_count { free_slots.has(other) == (1 <= other < slot) }
+
+    free_slots.add(slot)
+  }
+
   var core = Core {
     code: program.code,
     config,
@@ -106,7 +119,10 @@ fn Core.run_cycles(edit self, on_issue: fn(Issue)) fails Cause {
   claim if fails :deadlock(stuck) {
     not @scheduler.has_work()
       and not stuck.is_empty()
-      and every waiter in stuck { @is_stuck(waiter) }
+      and (every waiter in stuck { @is_stuck(waiter) })
+      and every thread in @threads {
+        if thread.waiting is some(waiter) { stuck.has(waiter) }
+      }
   }
 
   max_cycles = @config.max_cycles else longest_run
@@ -359,11 +375,7 @@ fn Core.end_wait(edit self, slot: Slot) -> Size {
 fn Core.into_report(take self) -> Report {
   proved require every thread in @threads { thread.counts_fit(@cycle) }
   claim never panics
-  claim result.cycles == @cycle and result.outputs == @outputs
-  claim result.memory.size == @memory.size()
-  claim every address, word in result.memory { word == @memory.word(address) }
-  claim result.slots.size == @config.thread_slots
-  claim every slot, usage in result.slots { usage.issued == @threads[slot].usage.issued }
+  claim @is_shown_by(result)
 
   // A wait that the end of the run cut short counts too.
   for slot in 0..slot_count {

@@ -34,3 +34,13 @@ spec fn Core.is_stuck(self, waiter: Waiter) -> Bool {
     :free_slot => every slot in 0..slot_count { not @free_slots.has(slot) }
   }
 }
+
+// Whether a report has this core's cycles, outputs, memory and counts of issues.
+spec fn Core.is_shown_by(self, report: Report) -> Bool {
+  has_memory = report.memory.size == @memory.size()
+    and every address, word in report.memory { word == @memory.word(address) }
+  has_issues = report.slots.size == @config.thread_slots
+    and every slot, usage in report.slots { usage.issued == @threads[slot].usage.issued }
+
+  report.cycles == @cycle and report.outputs == @outputs and has_memory and has_issues
+}

@@ -5,6 +5,22 @@
 
 part of core
 
+// The core before its first cycle. It has the caller's code, input and config, and one thread.
+spec fn Core.is_at_start(self, code: [Instruction], input: [u32], config: Config) -> Bool {
+  has_input = every address in 0..@memory.size() {
+    @memory.word(address).value == (input.get(address) else 0)
+      and @memory.word(address).is_full == (address < input.size)
+  }
+
+  has_one_thread = @scheduler.ready_at(0) == 0
+    and every slot in 1..config.thread_slots { @free_slots.has(slot) }
+  is_cleared = @outputs.is_empty()
+    and @threads[0].pc == 0
+    and every value in @threads[0].registers { value == 0 }
+
+  @code == code and @config == config and has_input and has_one_thread and is_cleared
+}
+
 // The core between instructions, when that many cycles have had their chance to issue one.
 spec fn Core.is_sound(self, cycles: Int) -> Bool {
   @parts_agree(none) and every thread in @threads { thread.counts_fit(cycles) }

@@ -119,7 +119,7 @@ pub fn decode(bytes: [u8]) -> Program fails InvalidProgram {
 }
 
 // Whether these bytes are exactly this code, in the layout at the top of this file.
-spec fn spells(bytes: [u8], code: [Instruction]) -> Bool {
+pub spec fn spells(bytes: [u8], code: [Instruction]) -> Bool {
   bytes.size == code.size * instruction_size
     and every pc, each in code { spells_at(bytes, pc, each) }
 }

@@ -1,4 +1,4 @@
-import barrel { BadAddress, Config, InputTooLarge, Output, Word }
+import barrel { BadAddress, Config, InputTooLarge, InvalidProgram, Output, Word }
 import ./helpers { finished, small, unfinished }
 
 fn computed(mnemonic: Str, left: u32, right: u32) -> u32 {
@@ -83,6 +83,14 @@ test "a limit's message names its setting" {
 test "the input has to fit in memory" {
   expect finished("halt", [1; 8]).memory.all(word => word.is_full)
   expect finished("halt", [1; 9]) fails InputTooLarge { input_words: 9, memory_words: 8 }
+}
+
+test "a bad program is refused whole, even if no thread would reach the fault" {
+  halt = barrel.assemble("halt")
+  expect barrel.run(halt + [0]) fails InvalidProgram.partial_instruction
+  expect barrel.run(halt + [21, 0, 0, 0, 0, 0, 0, 0]) fails InvalidProgram.unknown_opcode(1)
+  expect finished("halt\njump end\nend:") fails InvalidProgram.target_outside_program(1)
+  expect finished("") fails InvalidProgram.runs_past_end
 }
 
 test "the longest latencies are timed exactly" {
