@@ -126,7 +126,10 @@ fn Core.run_cycles(edit self, on_issue: fn(Issue)) fails Cause {
   }
 
   max_cycles = @config.max_cycles else longest_run
+  spec var after_issue = self
   while @scheduler.has_work() {
+    // Between one instruction and the next, nothing changes but the time.
+    invariant @has_only_waited(after_issue)
     invariant 0 <= @cycle <= max_cycles and @is_sound(@cycle)
     invariant @scheduler.timeline[@cycle] is none
     invariant every thread in @threads { thread.usage.issued <= @cycle }
@@ -135,10 +138,15 @@ fn Core.run_cycles(edit self, on_issue: fn(Issue)) fails Cause {
     if @cycle == max_cycles { fail :out_of_cycles }
     if @scheduler.pick() is some(slot) {
       on_issue(Issue { cycle: @cycle, slot, pc: @threads[slot].pc })
+
+      // Each instruction starts from what the one before it left.
+      prove @has_only_waited(after_issue)
       @issue(slot) catch bad {
         @cycle += 1  // The instruction at fault used this cycle.
         fail :bad_address(bad)
       }
+
+      spec after_issue = self
     } else {
       @cycle += @scheduler.skip_quiet_cycles(max_cycles - @cycle - 1)
     }

@@ -150,6 +150,11 @@ spec fn Core.has_started(self, before: Core, parent: Slot, child: Slot, entry: u
     and @threads[child].registers == before.threads[parent].registers
 }
 
+// Time has passed, and the threads, the memory and the outputs are as they were.
+spec fn Core.has_only_waited(self, before: Core) -> Bool {
+  identical(self, Core { ..before, cycle: @cycle, scheduler: @scheduler })
+}
+
 spec fn Thread.has_written(self, before: Thread, destination: Register, value: u32) -> Bool {
   @registers[0] == 0 and every register in 1..register_count {
     @registers[register] == if register == destination { value } else { before.registers[register] }
