@@ -73,6 +73,12 @@ test "a run may take exactly max_cycles" {
   expect stop.cause == :out_of_cycles and stop.report.cycles == limit
 }
 
+test "a run of no cycles has used none of them" {
+  report = unfinished("halt", config: Config { ..small, max_cycles: 0 }).report
+  expect (report.used_cycles(), report.unused_cycles()) == (0, 0)
+  expect report.utilization() == 0.0
+}
+
 test "a limit's message names its setting" {
   stop = unfinished("top: jump top", config: Config { ..small, max_cycles: 5 })
   expect "{stop}" == "stopped after 5 cycles: the run reached max_cycles"

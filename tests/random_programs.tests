@@ -27,6 +27,8 @@ fn random_program(edit rng: Rng) -> List<u8> {
     rng.below(21)
   })
 
+  // It also uses only a few registers, so that what one instruction writes another often reads.
+  registers = List.filled_by(4, n => if n == 0 { u8(0) } else { u8(1 + rng.below(15)) })
   size = 2 + rng.below(24)
   var bytes = List<u8>()
 
@@ -38,8 +40,8 @@ fn random_program(edit rng: Rng) -> List<u8> {
   for _ in 0..size {
     opcode = u8(palette[rng.below(palette.size)])
     has_fixed_address = opcode is 15..=18 and rng.chance(0.95)
-    a = if has_fixed_address { 0 } else { rng.below(4) * 5 }
-    bytes.extend([opcode, u8(rng.below(4) * 5), u8(a), u8(rng.below(4) * 5)])
+    a = if has_fixed_address { 0 } else { registers[rng.below(4)] }
+    bytes.extend([opcode, registers[rng.below(4)], a, registers[rng.below(4)]])
     immediate = match opcode {
       10..=14 | 19 => rng.below(size)
       15..=18 => rng.below(2)

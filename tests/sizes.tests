@@ -88,6 +88,15 @@ test "a far consume that had to wait fills its own register" {
   expect report.results() == [7] and report.slots[1].waited == 1
 }
 
+test "a trace and an output give far instructions and late cycles" {
+  program = barrel.assemble(with_far_ending("jump far", "move r1, 7\nemit r1"))
+  config = Config { pipeline_latency: 40_000 }
+  var trace = List<(Int, Int)>()
+  report = barrel.run_traced(program, [], config, issue => trace.push((issue.cycle, issue.pc)))
+  expect trace == [(0, 0), (40_000, far), (80_000, far + 1), (120_000, far + 2)]
+  expect report.outputs == [Output { cycle: 80_000, slot: 0, value: 7 }]
+}
+
 test "a slot's counts go past 16 bits" {
   source = """
     move r1, 70000
