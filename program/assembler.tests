@@ -19,6 +19,14 @@ test "labels count instructions and not lines, and can be used before they're de
   expect assemble(source) == [11, 0, 1, 2, 1, 0, 0, 0, 10, 0, 0, 0, 0, 0, 0, 0]
 }
 
+test "a label can have digits, underscores and either case" {
+  expect assemble("port_2: jump Port_2\nPort_2: jump port_2") == assemble("a: jump b\nb: jump a")
+}
+
+test "a file from Windows gives the same bytes" {
+  expect assemble("\u{feff}top: emit 1 ; one\r\njump top\r\n") == assemble("top: emit 1\njump top")
+}
+
 fn complaint(second_line: Str) -> Text {
   _ = assemble("top: halt\n{second_line}") catch e { return "{e}" }
   "accepted"
@@ -33,8 +41,47 @@ test "a mistake is reported with its line" {
   expect complaint("emit 4294967296") == "line 2: '4294967296' isn't a number from 0 to 4294967295"
   expect complaint("load r1, 5") == "line 2: '5' isn't an address in square brackets"
   expect complaint("a b: halt") == "line 2: 'a b' isn't a label of letters, digits and underscores"
+  expect complaint(": halt") == "line 2: '' isn't a label of letters, digits and underscores"
   expect complaint("top:") == "line 2: the label 'top' is already defined"
   expect complaint("jump tip") == "line 2: the label 'tip' isn't defined"
+}
+
+test "a mistake's line number counts the lines that have no instruction" {
+  expect assemble("; a comment\n\ntop:\n{each("wait", "top:")}") fails InvalidLine { line: 4, .. }
+}
+
+const scraps: List<Text> = [
+  "halt",
+  "load ",
+  "emit ",
+  "jump ",
+  "r1",
+  "0x",
+  "9",
+  "é",
+  ":",
+  ";",
+  ",",
+  "+",
+  "[",
+  "]",
+  " ",
+  "\t",
+  "\n",
+  "\r",
+  "\u{b}",
+  "\u{c}",
+  "\u{a0}",
+]
+
+test "any jumble of syntax is assembled, or refused at one of its lines" (picks: List<u8>) {
+  source = picks.map(pick => scraps[pick % scraps.size]).join("")
+  bytes = assemble(source) catch mistake {
+    expect 1 <= mistake.line <= source.lines().size
+    return
+  }
+
+  expect bytes.size % 8 == 0 and bytes.size / 8 <= source.lines().size
 }
 
 test "any operands are assembled or refused, without a panic" (
