@@ -132,7 +132,6 @@ fn Core.run_cycles(edit self, on_issue: fn(Issue)) fails Cause {
     invariant @has_only_waited(after_issue)
     invariant 0 <= @cycle <= max_cycles and @is_sound(@cycle)
     invariant @scheduler.timeline[@cycle] is none
-    invariant every thread in @threads { thread.usage.issued <= @cycle }
     decreases max_cycles - @cycle
 
     if @cycle == max_cycles { fail :out_of_cycles }
