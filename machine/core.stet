@@ -3,6 +3,8 @@
 // An instruction takes effect in the cycle in which it issues, and its latency only delays its own
 // thread. Every access has the same latency, so accesses reach memory in the order they issued.
 //
+// Once a run has started, only its outputs grow, so each other step claims that it never allocates.
+//
 // The claims here use terms that this module's parts define. Those have no code that runs.
 
 import ../program/format { Instruction, Opcode, Program, Register, is_runnable, register_count }
@@ -31,6 +33,9 @@ pub data Config {
   memory_words: WordCount = 1 << 16,
   // With none, a program that never ends runs forever.
   max_cycles: Size? = none,
+  // The most values that a run may emit, counting all its threads. With none, a program that emits
+  // forever can fill the host's memory.
+  max_outputs: Size? = 10_000_000,
 }
 
 // The limit when there's no max_cycles, which would take centuries to reach. It leaves room for
@@ -251,6 +256,7 @@ fn Core.load(edit self, slot: Slot, address: u32, destination: Register) {
   proved require @is_executing(slot, :load), address < @memory.size()
   proved require destination == @code[@threads[slot].pc - 1].d
   claim never panics
+  claim never allocates
   claim @has_executed(old self)
   claim @keeps_rules(old self, slot, :load)
   claim @has_loaded(old self, address, slot, destination)
@@ -261,6 +267,7 @@ fn Core.load(edit self, slot: Slot, address: u32, destination: Register) {
 fn Core.store(edit self, slot: Slot, address: u32, value: u32) {
   proved require @is_executing(slot, :store), address < @memory.size()
   claim never panics
+  claim never allocates
   claim @has_executed(old self)
   claim @keeps_rules(old self, slot, :store)
   claim @has_stored(old self, address, value)
@@ -273,6 +280,7 @@ fn Core.consume(edit self, slot: Slot, address: u32, destination: Register) {
   proved require @is_executing(slot, :consume), address < @memory.size()
   proved require destination == @code[@threads[slot].pc - 1].d
   claim never panics
+  claim never allocates
   claim @has_executed(old self)
   claim @keeps_rules(old self, slot, :consume)
   claim @has_consumed(old self, address, slot)
@@ -292,6 +300,7 @@ fn Core.consume(edit self, slot: Slot, address: u32, destination: Register) {
 fn Core.produce(edit self, slot: Slot, address: u32, value: u32) {
   proved require @is_executing(slot, :produce), address < @memory.size()
   claim never panics
+  claim never allocates
   claim @has_executed(old self)
   claim @keeps_rules(old self, slot, :produce)
   claim @has_produced(old self, address, value)
@@ -319,6 +328,7 @@ fn Core.deliver(edit self, slot: Slot, destination: Register, value: u32) {
 fn Core.spawn(edit self, parent: Slot, entry: u32) {
   proved require @is_executing(parent, :spawn), entry < @code.size
   claim never panics
+  claim never allocates
   claim @has_executed(old self)
   claim @keeps_rules(old self, parent, :spawn)
   claim @has_spawned(old self, parent, entry)
@@ -336,6 +346,7 @@ fn Core.spawn(edit self, parent: Slot, entry: u32) {
 fn Core.halt(edit self, slot: Slot) {
   proved require @is_executing(slot, :halt)
   claim never panics
+  claim never allocates
   claim @has_executed(old self)
   claim @keeps_rules(old self, slot, :halt)
   claim @has_halted(old self, slot)

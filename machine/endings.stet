@@ -4,9 +4,15 @@ part of core
 
 spec fn Config.cycle_limit(self) -> Int { @max_cycles else longest_run }
 
-// Whether a report is of a machine of this size, and of a run within its limit.
+spec fn Config.allows_outputs(self, count: Int) -> Bool {
+  if @max_outputs is some(limit) { count <= limit } else { true }
+}
+
+// Whether a report is of a machine of this size, and of a run within its limits. A setting bounds
+// each of its lists.
 pub spec fn Config.allows(self, report: Report) -> Bool {
   report.cycles <= @cycle_limit()
+    and @allows_outputs(report.outputs.size)
     and report.memory.size == @memory_words
     and report.slots.size == @thread_slots
 }

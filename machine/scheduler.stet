@@ -128,6 +128,7 @@ pub spec fn Scheduler.now(self) -> Int { @timeline.size - 1 }
 // Takes the thread that issues in this cycle out of the ready set.
 internal fn Scheduler.pick(edit self) -> Slot? {
   proved require @timeline[@now()] is none
+  claim never allocates
   claim @timeline
     == if result is some(picked) {
       (old @timeline).with_item_at((old self).now(), @next_turns[picked])
@@ -179,6 +180,7 @@ internal fn Scheduler.pick(edit self) -> Slot? {
 internal fn Scheduler.launch(edit self, slot: Slot, latency: Latency) {
   require latency < @wheel.size
   proved require not @is_active(slot)
+  claim never allocates
   claim @ready == old @ready and @scan_start == old @scan_start and @timeline == old @timeline
   claim @wheel.size == old @wheel.size
   claim every other in 0..slot_count {
@@ -205,6 +207,7 @@ internal fn Scheduler.launch(edit self, slot: Slot, latency: Latency) {
 // Moves on to the next cycle, and readies the threads whose instructions complete in it.
 internal fn Scheduler.tick(edit self) {
   proved require @timeline[@now()] is not none or @has_nobody_ready()
+  claim never allocates
   claim @timeline == old @timeline + [none] and @next_turns == old @next_turns
   claim every slot in 0..slot_count {
     @ready.has(slot) == ((old @ready).has(slot) or (old self).is_due(slot, 1))
@@ -226,6 +229,7 @@ internal fn Scheduler.tick(edit self) {
 internal fn Scheduler.skip_quiet_cycles(edit self, limit: Int) -> Size {
   require limit >= 0
   proved require @has_nobody_ready()
+  claim never allocates
   claim @timeline == old @timeline + unused(result)
   claim result <= limit and @is_later_by(result, old self)
   claim identical(self, Scheduler { ..old self, hand: @hand, timeline: @timeline })
