@@ -30,6 +30,7 @@ pub type InvalidProgram = format.InvalidProgram
 pub type Unfinished = report.Unfinished
 pub type Cause = report.Cause
 pub type BadAddress = report.BadAddress
+pub type TooManyOutputs = report.TooManyOutputs
 pub type Waiter = report.Waiter
 pub type Need = report.Need
 

@@ -10,7 +10,9 @@
 import ../program/format { Instruction, Opcode, Program, Register, is_runnable, register_count }
 import ./memory { Memory }
 import ./queue { Links, Queue }
-import ./report { BadAddress, Cause, Issue, Need, Output, Report, SlotUsage, Unfinished, Waiter }
+import ./report {
+  BadAddress, Cause, Issue, Need, Output, Report, SlotUsage, TooManyOutputs, Unfinished, Waiter,
+}
 import ./scheduler { Latency, Scheduler }
 import ./slots { Slot, SlotSet, slot_count }
 import ./timeline { turn_count }
@@ -121,6 +123,7 @@ fn Core.run_cycles(edit self, on_issue: fn(Issue)) fails Cause {
 
   claim if fails :out_of_cycles { @cycle == @config.cycle_limit() and @scheduler.has_work() }
   claim if fails :bad_address(bad) { bad.address >= @config.memory_words }
+  claim if fails :too_many_outputs(_) { @outputs.size == @config.max_outputs }
   claim if fails :deadlock(stuck) {
     not @scheduler.has_work()
       and not stuck.is_empty()
@@ -145,9 +148,9 @@ fn Core.run_cycles(edit self, on_issue: fn(Issue)) fails Cause {
 
       // Each instruction starts from what the one before it left.
       prove @has_only_waited(after_issue)
-      @issue(slot) catch bad {
+      @issue(slot) catch cause {
         @cycle += 1  // The instruction at fault used this cycle.
-        fail :bad_address(bad)
+        fail cause
       }
 
       spec after_issue = self
@@ -163,19 +166,24 @@ fn Core.run_cycles(edit self, on_issue: fn(Issue)) fails Cause {
   if not waiters.is_empty() { fail :deadlock(waiters) }
 }
 
-fn Core.issue(edit self, slot: Slot) fails BadAddress {
+fn Core.issue(edit self, slot: Slot) fails Cause {
   proved require @is_issuing(slot)
   proved require @threads[slot].pc < @code.size, @threads[slot].usage.issued <= @cycle
-  spec instruction = (old @code)[(old @threads)[slot].pc]
+  spec pc = (old @threads)[slot].pc
+  spec instruction = (old @code)[pc]
   spec word = (old @threads)[slot].registers[instruction.a] +% instruction.immediate
   spec operand = (old @threads)[slot].registers[instruction.b]
 
   claim never panics
-  claim fails == (uses_memory(instruction.opcode) and word >= @config.memory_words)
-  claim if fails bad {
-    bad == BadAddress { slot, pc: (old @threads)[slot].pc, address: word }
-      and identical(@memory, old @memory)
+  claim if uses_memory(instruction.opcode) and word >= @config.memory_words {
+    fails :bad_address(bad) and bad == BadAddress { slot, pc, address: word }
+  } else if instruction.opcode == :emit and not @config.allows_outputs(old @outputs.size + 1) {
+    fails :too_many_outputs(emit) and emit == TooManyOutputs { slot, pc }
+  } else {
+    succeeds
   }
+
+  claim if fails { identical(@memory, old @memory) }
 
   // The thread moves on, and only its destination register can change. A halt is left out because
   // a waiting spawn may take over its slot.
@@ -235,7 +243,7 @@ fn Core.issue(edit self, slot: Slot) fails BadAddress {
     :branch_unequal => if left != right { thread.pc = immediate }
     :branch_less => if left < right { thread.pc = immediate }
     :branch_at_least => if left >= right { thread.pc = immediate }
-    :emit => @outputs.push(Output { cycle: @cycle, slot, value })
+    :emit => @emit(slot, value)
     :load => return @load(slot, @checked(slot, address), d)
     :store => return @store(slot, @checked(slot, address), right)
     :consume => return @consume(slot, @checked(slot, address), d)
@@ -247,9 +255,20 @@ fn Core.issue(edit self, slot: Slot) fails BadAddress {
   @scheduler.launch(slot, @config.pipeline_latency)
 }
 
-fn Core.checked(self, slot: Slot, address: u32) -> u32 fails BadAddress {
-  if address >= @memory.size() { fail BadAddress { slot, pc: @threads[slot].pc - 1, address } }
+fn Core.checked(self, slot: Slot, address: u32) -> u32 fails Cause {
+  if address >= @memory.size() {
+    fail :bad_address(BadAddress { slot, pc: @threads[slot].pc - 1, address })
+  }
+
   address
+}
+
+fn Core.emit(edit self, slot: Slot, value: u32) fails Cause {
+  if @outputs.size == @config.max_outputs {
+    fail :too_many_outputs(TooManyOutputs { slot, pc: @threads[slot].pc - 1 })
+  }
+
+  @outputs.push(Output { cycle: @cycle, slot, value })
 }
 
 fn Core.load(edit self, slot: Slot, address: u32, destination: Register) {

@@ -22,6 +22,7 @@ pub spec fn Config.explains(self, stop: Unfinished) -> Bool {
   match stop.cause {
     :out_of_cycles => stop.report.cycles == @cycle_limit()
     :bad_address(bad) => bad.address >= @memory_words
+    :too_many_outputs(_) => stop.report.outputs.size == @max_outputs
     :deadlock(waiters) => not waiters.is_empty() and every waiter in waiters {
       match waiter.need {
         :full_word(address) => stop.report.memory.get(address) is some(word) and not word.is_full

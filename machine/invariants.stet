@@ -125,6 +125,7 @@ spec fn Core.need(self, slot: Slot) -> Need? { @threads[slot].waiting?.need }
 spec fn Core.fits_config(self) -> Bool {
   @scheduler.longest_latency() >= max(@config.pipeline_latency, @config.memory_latency)
     and @memory.size() == @config.memory_words
+    and @config.allows_outputs(@outputs.size)
 }
 
 // Every thread's next instruction exists, and one that waits is in an instruction that can.

@@ -43,7 +43,11 @@ pub fn Report.utilization(self) -> F64 {
 // A run that ended before every thread had halted, with its report up to that point.
 pub data Unfinished { cause: Cause, report: Report }
 
-pub type Cause = out_of_cycles | bad_address(BadAddress) | deadlock(List<Waiter>)
+pub type Cause =
+  | out_of_cycles
+  | bad_address(BadAddress)
+  | deadlock(List<Waiter>)
+  | too_many_outputs(TooManyOutputs)
 
 // A thread that's in a queue, with the instruction that put it there and the cycle when it did.
 pub data Waiter { slot: Slot, pc: Size, since: Int, need: Need }
@@ -53,6 +57,9 @@ pub type Need = free_slot | full_word(u32) | empty_word(u32)
 
 pub data BadAddress { slot: Slot, pc: Size, address: u32 }
 
+// The emit that would have passed max_outputs.
+pub data TooManyOutputs { slot: Slot, pc: Size }
+
 pub Unfinished is Shown {
   fn text(self) -> Text {
     reason: Text = match @cause {
@@ -60,6 +67,8 @@ pub Unfinished is Shown {
       :bad_address(bad) => "instruction {bad.pc} in slot {bad.slot} used address {bad.address}, "
         + "but memory_words is {@report.memory.size}"
       :deadlock(waiters) => "deadlock, with {waiters.size.with_noun("thread", "threads")} waiting"
+      :too_many_outputs(emit) => "instruction {emit.pc} in slot {emit.slot} tried to emit, "
+        + "but max_outputs is {@report.outputs.size}"
     }
 
     "stopped after {@report.cycles.with_noun("cycle", "cycles")}: {reason}"

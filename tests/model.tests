@@ -2,7 +2,9 @@
 // the real one: it reads the bytes itself, looks at every slot in every cycle, and keeps all the
 // requests in one list, which it searches from the start.
 
-import barrel { BadAddress, Cause, Config, Issue, Need, Output, Report, SlotUsage, Waiter, Word }
+import barrel {
+  BadAddress, Cause, Config, Issue, Need, Output, Report, SlotUsage, TooManyOutputs, Waiter, Word,
+}
 
 // Everything that a caller can see of a run.
 pub data Outcome { trace: List<Issue>, report: Report, cause: Cause? }
@@ -111,7 +113,11 @@ fn Model.issue(edit self, slot: Int) {
     17 => @request(slot, pc, :full_word(address))
     18 => @request(slot, pc, :empty_word(address))
     19 => @request(slot, pc, :free_slot)
-    20 => @report.outputs.push(Output { cycle, slot, value })
+    20 => if @config.max_outputs is some(limit) and @report.outputs.size >= limit {
+      @cause = :too_many_outputs(TooManyOutputs { slot, pc })
+    } else {
+      @report.outputs.push(Output { cycle, slot, value })
+    }
     else => panic("the model is only given valid programs")
   }
 }

@@ -56,7 +56,7 @@ fn random_program(edit rng: Rng) -> List<u8> {
   bytes
 }
 
-fn compare(seed: Int) -> Outcome {
+fn compare(seed: Int, max_outputs: Size? = none) -> Outcome {
   var rng = random.new(seed)
   program = random_program(edit rng)
   input = List.filled_by(rng.below(3), _ => u32.wrap(rng.next()))
@@ -66,6 +66,7 @@ fn compare(seed: Int) -> Outcome {
     memory_latency: 2 + rng.below(1 << rng.below(10)),
     memory_words: 4,
     max_cycles: rng.below(1500),
+    max_outputs,
   }
 
   outcome = run(program, input, config)
@@ -83,4 +84,25 @@ test "they agree on programs that end in every way, and that fill the core" {
   expect outcomes.any(outcome => outcome.cause is some(:bad_address(_)))
   expect outcomes.any(outcome => outcome.cause is some(:deadlock(waiters)) and waiters.size == 128)
   expect outcomes.any(outcome => outcome.report.slots.get(127) is some(last) and last.threads > 1)
+}
+
+test "max_outputs stops a run at the first emit past it, and changes no other run" {
+  set_time_limit(120s)
+  var has_stopped_a_child = false
+  for seed in 0..1000 {
+    unlimited = compare(seed)
+    outputs = unlimited.report.outputs
+    if outputs.is_empty() { continue }
+    expect compare(seed, outputs.size) == unlimited
+
+    limit = seed % outputs.size
+    refused = outputs[limit]
+    limited = compare(seed, limit)
+    expect limited.cause is some(:too_many_outputs(emit)) and emit.slot == refused.slot
+    expect limited.report.outputs == outputs[..limit]
+    expect limited.trace == unlimited.trace.filter(issue => issue.cycle <= refused.cycle)
+    if refused.slot > 0 { has_stopped_a_child = true }
+  }
+
+  expect has_stopped_a_child
 }
