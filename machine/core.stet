@@ -112,9 +112,15 @@ fn Core.run_cycles(edit self, on_issue: fn(Issue)) fails Cause {
   proved require every thread in @threads { thread.usage.issued == 0 }
   claim never panics
   claim terminates
-  claim @config == old @config and @fits_config() and @cycle <= @config.cycle_limit()
+  claim @code == old @code and @config == old @config
+  claim @fits_config() and @cycle <= @config.cycle_limit()
   claim every thread in @threads { thread.counts_fit(@cycle) }
   claim @issues_are_counted()
+
+  // An instruction that fails stops the run, so no output is dropped silently.
+  claim every Core.issue(_, _) failed fault {
+    if fails cause { cause == fault } else { false }
+  }
 
   // A run finishes only once every thread has halted, and stops early only for the cause it gives.
   claim if succeeds {
@@ -123,7 +129,10 @@ fn Core.run_cycles(edit self, on_issue: fn(Issue)) fails Cause {
 
   claim if fails :out_of_cycles { @cycle == @config.cycle_limit() and @scheduler.has_work() }
   claim if fails :bad_address(bad) { bad.address >= @config.memory_words }
-  claim if fails :too_many_outputs(_) { @outputs.size == @config.max_outputs }
+  claim if fails :too_many_outputs(emit) {
+    @outputs.size == @config.max_outputs and @has_just_issued(emit)
+  }
+
   claim if fails :deadlock(stuck) {
     not @scheduler.has_work()
       and not stuck.is_empty()
@@ -140,6 +149,7 @@ fn Core.run_cycles(edit self, on_issue: fn(Issue)) fails Cause {
     invariant @has_only_waited(after_issue)
     invariant 0 <= @cycle <= max_cycles and @is_sound(@cycle)
     invariant @scheduler.timeline[@cycle] is none
+    invariant every thread in @threads { thread.usage.issued <= @cycle }
     decreases max_cycles - @cycle
 
     if @cycle == max_cycles { fail :out_of_cycles }
@@ -206,6 +216,14 @@ fn Core.issue(edit self, slot: Slot) fails Cause {
       else => @scheduler.is_active(slot)
     }
   }
+
+  // An emit adds its value unless it stops the run, and nothing else changes the outputs.
+  claim @outputs
+    == if succeeds and instruction.opcode == :emit {
+      old @outputs + [Output { cycle: @cycle, slot, value: operand +% instruction.immediate }]
+    } else {
+      old @outputs
+    }
 
   claim uses_memory(instruction.opcode) or identical(@memory, old @memory)
   claim @keeps_rules(old self, slot, instruction.opcode)

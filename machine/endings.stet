@@ -42,6 +42,14 @@ spec fn Core.is_stuck(self, waiter: Waiter) -> Bool {
   }
 }
 
+// Whether the last cycle went to this slot, and the instruction that it issued was this emit.
+spec fn Core.has_just_issued(self, emit: TooManyOutputs) -> Bool {
+  @scheduler.timeline.get(@cycle - 1) is some(some(turn))
+    and turn.slot == emit.slot
+    and @threads[emit.slot].pc == emit.pc + 1
+    and @code.get(emit.pc)?.opcode == :emit
+}
+
 // Whether a report has this core's cycles, outputs, memory and counts of issues.
 spec fn Core.is_shown_by(self, report: Report) -> Bool {
   has_memory = report.memory.size == @memory.size()

@@ -44,6 +44,7 @@ spec fn Core.has_executed(self, before: Core) -> Bool {
   @code == before.code
     and @config == before.config
     and @cycle == before.cycle
+    and @outputs == before.outputs
     and @scheduler.timeline == before.scheduler.timeline
     and @is_sound(@cycle + 1)
     and every slot in 0..slot_count {
