@@ -1,10 +1,7 @@
 # Notes
 
 ## Open questions
-- **Does "slot usage" mean issue slots or thread slots?** A report gives both: the cycles that were used and unused, and what each thread slot did.
-- **May a lone thread issue in two cycles in a row?** The spec asks for a different thread each cycle, and also that no cycle is wasted while one is ready. Both hold only if an instruction takes at least two cycles, so a latency of 1 isn't offered.
-- **Does every load and store synchronize?** Here `consume` and `produce` do. There are also a `load` and a `store` that ignore the full bit, since threads couldn't otherwise share a routing table. So a `store` can overwrite a produced value that nobody has taken yet, and never wakes a waiting consumer.
-- **Is "a hundred threads" exact?** It's read as "at least". The core has 128 thread slots.
+None.
 
 ## Rules that must always hold
 1. No produced value is taken by two consuming loads, and none is lost unless the program stores over it.

@@ -43,6 +43,36 @@ test "a producer waits until the earlier value is taken" {
   expect report.slots[1].waited == 11
 }
 
+test "a store replaces a produced value that nobody has taken" {
+  source = "move r1, 1\nmove r2, 2\nproduce r1, [0]\nstore r2, [0]\nconsume r3, [0]\nemit r3\nhalt"
+  expect finished(source).results() == [2]
+}
+
+test "a store never wakes a waiting thread" {
+  source = """
+    move r1, 7
+    spawn other
+    consume r2, [1]  ; cycle 5
+    halt
+    other: spawn storer
+    produce r0, [0]  ; cycle 6
+    halt
+    storer: load r0, [0]
+    store r1, [0]  ; cycle 17
+    store r1, [1]
+    halt
+    """
+
+  stop = unfinished(source, [1])
+  expect stop.cause == :deadlock([
+    Waiter { slot: 0, pc: 2, since: 5, need: :full_word(1) },
+    Waiter { slot: 1, pc: 5, since: 6, need: :empty_word(0) },
+  ])
+
+  expect stop.report.memory[..2]
+    == [Word { value: 7, is_full: true }, Word { value: 7, is_full: false }]
+}
+
 test "a deadlock says who waits for what" {
   stop = unfinished("spawn other\nconsume r1, [5]\nhalt\nother: produce r1, [0]\nhalt", [1])
   expect stop.cause == :deadlock([
