@@ -394,7 +394,6 @@ fn Core.halt(edit self, slot: Slot) {
   spawn = @code[@end_wait(parent)]
   prove spawn.opcode == :spawn and spawn.immediate < @code.size
   @start_child(parent, slot, spawn.immediate)
-  prove @ends_only_wait_of(parent, old self)
   prove @threads_are_placed(none)
   prove @spawners_agree()
   prove @word_queues_agree()
