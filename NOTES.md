@@ -13,12 +13,21 @@ None.
 7. A run never has more outputs than `max_outputs`, and never drops one without stopping and saying so.
 8. A run stops for too many outputs only at an `emit` that would pass the limit.
 9. No program can make a run's memory grow past what the caller's settings allow.
+10. A bank never works on two accesses in one cycle.
+11. A bank never lets one access overtake another.
+12. A bank is never idle while an access is stalled at it.
+
+Rules 1 to 9 hold with any regions. A stalled thread's instruction is in flight, so the thread isn't ready, and is never part of a deadlock.
 
 ## Other rules
 - An emptied word keeps its last value, which `load` and the report still show.
 - An instruction with a bad address, or an `emit` that would pass `max_outputs`, counts as issued, uses its cycle and is traced. It changes no register or word, and adds no output.
 - A run that finishes, or stops for another cause, in exactly `max_cycles` isn't reported as out of cycles.
 - A wait that the end of a run cuts short still counts in `waited`.
+- A region with several faults is refused for the first of these: it has no words, it reaches past memory, it overlaps an earlier one, it's the seventeenth.
+- A bank whose `busy_time` is 0 works in no cycle, so an instruction's access and that of the waiter it serves both start at once.
+- A region may have more banks than its words can reach. The report lists them all.
+- In a run of no cycles, a bank's utilization is 0.
 - A field that an opcode doesn't use is ignored, but a register number above 15 is always refused.
 - Assembly is case-sensitive, and a line ends with LF or CR LF, but not with a CR alone.
 - `assemble` doesn't check how a program ends, or that a label has an instruction after it. Those are left to `run`.
