@@ -6,6 +6,7 @@ pub module
 
 import ./machine/core
 import ./machine/memory
+import ./machine/region
 import ./machine/report
 import ./machine/scheduler
 import ./machine/slots
@@ -16,6 +17,7 @@ pub type Config = core.Config
 pub type Latency = scheduler.Latency
 pub type SlotCount = core.SlotCount
 pub type WordCount = core.WordCount
+pub type Region = region.Region
 
 pub type Report = report.Report
 pub type Output = report.Output
@@ -27,6 +29,8 @@ pub type Word = memory.Word
 pub type InvalidLine = assembler.InvalidLine
 pub type Problem = assembler.Problem
 pub type InvalidProgram = format.InvalidProgram
+pub type InvalidRegion = region.InvalidRegion
+pub type RegionFault = region.RegionFault
 pub type Unfinished = report.Unfinished
 pub type Cause = report.Cause
 pub type BadAddress = report.BadAddress
@@ -48,7 +52,7 @@ pub fn assemble(source: Str) -> List<u8> fails InvalidLine { assembler.assemble(
 // Runs a program until all of its threads have halted. The first thread starts at instruction 0.
 // Memory begins with the input, in full words, and the rest of it is empty.
 pub fn run(program: [u8], input: [u32] = [], config: Config = Config {}) -> Report
-    fails InvalidProgram | InputTooLarge | Unfinished {
+    fails InvalidProgram | InputTooLarge | InvalidRegion | Unfinished {
   claim never panics
   claim terminates
   claim (fails InvalidProgram(_)) == (format.decode(program) fails)
@@ -71,11 +75,12 @@ pub fn run(program: [u8], input: [u32] = [], config: Config = Config {}) -> Repo
 
 // Runs a program as run does, and calls on_issue for each cycle that's used.
 pub fn run_traced(program: [u8], input: [u32], config: Config, on_issue: fn(Issue)) -> Report
-    fails InvalidProgram | InputTooLarge | Unfinished {
+    fails InvalidProgram | InputTooLarge | InvalidRegion | Unfinished {
   decoded = format.decode(program)
   if input.size > config.memory_words {
     fail InputTooLarge { input_words: input.size, memory_words: config.memory_words }
   }
 
+  region.check_regions(config.regions, config.memory_words)
   core.run(decoded, input, config, on_issue)
 }

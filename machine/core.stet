@@ -10,6 +10,7 @@
 import ../program/format { Instruction, Opcode, Program, Register, is_runnable, register_count }
 import ./memory { Memory }
 import ./queue { Links, Queue }
+import ./region { Region }
 import ./report {
   BadAddress, Cause, Issue, Need, Output, Report, SlotUsage, TooManyOutputs, Unfinished, Waiter,
 }
@@ -38,6 +39,8 @@ pub data Config {
   // The most values that a run may emit, counting all its threads. With none, a program that emits
   // forever can fill the host's memory.
   max_outputs: Size? = 10_000_000,
+  // The parts of memory that have a timing of their own, in any order.
+  regions: List<Region> = [],
 }
 
 // The limit when there's no max_cycles, which would take centuries to reach. It leaves room for

@@ -15,6 +15,7 @@ test "the defaults are those in README.md" {
     memory_words: 65_536,
     max_cycles: none,
     max_outputs: 10_000_000,
+    regions: [],
   }
 
   report = barrel.run(barrel.assemble("load r1, [65535]\nemit r1\nhalt"))

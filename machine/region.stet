@@ -1,0 +1,52 @@
+// Parts of memory that have a timing of their own, and the check that they fit together.
+
+// These settings come from outside, so every index and sum here has to be proved safe.
+must not panic
+
+import ./scheduler { Latency }
+
+pub const max_regions = 16
+
+pub data Region {
+  // It covers this many words, from this address on.
+  start: Size,
+  words: Size,
+  // This takes the place of memory_latency.
+  latency: Latency,
+}
+
+// The index is the region's place in the list, counting from 0.
+pub data InvalidRegion { index: Size, fault: RegionFault }
+
+pub type RegionFault = no_words | past_memory | overlap | too_many
+
+pub InvalidRegion is Shown {
+  fn text(self) -> Text {
+    match @fault {
+      :no_words => "region {@index} has no words"
+      :past_memory => "region {@index} reaches past memory_words"
+      :overlap => "region {@index} overlaps an earlier one"
+      :too_many => "region {@index} is one too many, since a run can have {max_regions}"
+    }
+  }
+}
+
+// Fails for the first region that's at fault.
+pub fn check_regions(regions: [Region], memory_words: Size) fails InvalidRegion {
+  for index, region in regions {
+    if region.fault_after(regions[..index], memory_words) is some(fault) {
+      fail InvalidRegion { index, fault }
+    }
+  }
+}
+
+fn Region.fault_after(self, earlier: [Region], memory_words: Size) -> RegionFault? {
+  if @words == 0 { return :no_words }
+  if @end() > memory_words { return :past_memory }
+  if earlier.any(other => other.start < @end() and @start < other.end()) { return :overlap }
+  if earlier.size >= max_regions { return :too_many }
+  none
+}
+
+// The address just past the last word.
+fn Region.end(self) -> Int { @start + @words }
