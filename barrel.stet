@@ -4,6 +4,7 @@
 
 pub module
 
+import ./machine/bank
 import ./machine/core
 import ./machine/memory
 import ./machine/region
@@ -18,6 +19,9 @@ pub type Latency = scheduler.Latency
 pub type SlotCount = core.SlotCount
 pub type WordCount = core.WordCount
 pub type Region = region.Region
+pub type BankCount = region.BankCount
+pub type Stripe = region.Stripe
+pub type BusyTime = bank.BusyTime
 
 pub type Report = report.Report
 pub type Output = report.Output

@@ -3,8 +3,10 @@
 // Nothing can overtake an access, so its start is known as soon as it arrives. A bank therefore
 // needs no queue, and costs nothing between accesses.
 
+pub const max_busy_time = 1024
+
 // The number of cycles from the start of one access to the earliest start of the next.
-pub type BusyTime = Int where 0 <= it <= 1024
+pub type BusyTime = Int where 0 <= it <= max_busy_time
 
 // A bank's work may be booked past the last cycle that an Int can count.
 pub type Cycle = i128

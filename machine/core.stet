@@ -1,20 +1,22 @@
 // The processor's main loop, and what each instruction does.
 //
 // An instruction takes effect in the cycle in which it issues, and its latency only delays its own
-// thread. Every access has the same latency, so accesses reach memory in the order they issued.
+// thread. So does a stall at a bank, which never changes the order in which words are read or
+// written.
 //
 // Once a run has started, only its outputs grow, so each other step claims that it never allocates.
 //
 // The claims here use terms that this module's parts define. Those have no code that runs.
 
 import ../program/format { Instruction, Opcode, Program, Register, is_runnable, register_count }
+import ./banks { Banks, longest_delay }
 import ./memory { Memory }
 import ./queue { Links, Queue }
 import ./region { Region }
 import ./report {
   BadAddress, Cause, Issue, Need, Output, Report, SlotUsage, TooManyOutputs, Unfinished, Waiter,
 }
-import ./scheduler { Latency, Scheduler }
+import ./scheduler { Delay, Latency, Scheduler }
 import ./slots { Slot, SlotSet, slot_count }
 import ./timeline { turn_count }
 
@@ -30,8 +32,8 @@ pub data Config {
   thread_slots: SlotCount = slot_count,
   // The latency of every instruction that doesn't use memory.
   pipeline_latency: Latency = 4,
-  // The latency of load, store, consume and produce. For one that waits, it starts when it's
-  // served.
+  // The latency of load, store, consume and produce, for a word in no region. For one that waits,
+  // it starts when it's served.
   memory_latency: Latency = 100,
   memory_words: WordCount = 1 << 16,
   // With none, a program that never ends runs forever.
@@ -41,6 +43,13 @@ pub data Config {
   max_outputs: Size? = 10_000_000,
   // The parts of memory that have a timing of their own, in any order.
   regions: List<Region> = [],
+}
+
+// The longest that an instruction can be in flight.
+fn Config.longest_delay(self) -> Delay {
+  var longest: Delay = max(@pipeline_latency, @memory_latency)
+  for region in @regions { longest = max(longest, longest_delay(region)) }
+  longest
 }
 
 // The limit when there's no max_cycles, which would take centuries to reach. It leaves room for
@@ -71,6 +80,7 @@ type Core {
   spawner_links: Links = Links.new(),
   scheduler: Scheduler,
   memory: Memory,
+  banks: Banks,
   outputs: List<Output> = [],
 }
 
@@ -100,8 +110,9 @@ pub fn run(take program: Program, input: [u32], config: Config, on_issue: fn(Iss
     code: program.code,
     config,
     free_slots,
-    scheduler: Scheduler.new(max(config.pipeline_latency, config.memory_latency)),
+    scheduler: Scheduler.new(config.longest_delay()),
     memory: Memory.new(config.memory_words, input),
+    banks: Banks.new(config.regions),
   }
 
   core.threads[0].usage.threads = 1
@@ -301,7 +312,7 @@ fn Core.load(edit self, slot: Slot, address: u32, destination: Register) {
   claim @keeps_rules(old self, slot, :load)
   claim @has_loaded(old self, address, slot, destination)
 
-  @deliver(slot, destination, @memory.word(address).value)
+  @deliver(slot, address, destination, @memory.word(address).value)
 }
 
 fn Core.store(edit self, slot: Slot, address: u32, value: u32) {
@@ -313,7 +324,7 @@ fn Core.store(edit self, slot: Slot, address: u32, value: u32) {
   claim @has_stored(old self, address, value)
 
   @memory.store(address, value)
-  @scheduler.launch(slot, @config.memory_latency)
+  @launch_access(slot, address)
 }
 
 fn Core.consume(edit self, slot: Slot, address: u32, destination: Register) {
@@ -327,11 +338,11 @@ fn Core.consume(edit self, slot: Slot, address: u32, destination: Register) {
 
   match @memory.consume(address, slot) {
     :waits => @begin_wait(slot, :full_word(address))
-    :took(value) => @deliver(slot, destination, value)
+    :took(value) => @deliver(slot, address, destination, value)
     :took_and_served(value, producer) => {
-      @deliver(slot, destination, value)
+      @deliver(slot, address, destination, value)
       _ = @end_wait(producer)
-      @scheduler.launch(producer, @config.memory_latency)
+      @launch_access(producer, address)
       proof front_was_served(old self, self, address, producer)
     }
   }
@@ -347,22 +358,30 @@ fn Core.produce(edit self, slot: Slot, address: u32, value: u32) {
 
   match @memory.produce(address, slot, value) {
     :waits => @begin_wait(slot, :empty_word(address))
-    :stored => @scheduler.launch(slot, @config.memory_latency)
+    :stored => @launch_access(slot, address)
     :served(consumer) => {
+      @launch_access(slot, address)
       consume = @code[@end_wait(consumer)]
-      @deliver(consumer, consume.d, value)
-      @scheduler.launch(slot, @config.memory_latency)
+      @deliver(consumer, address, consume.d, value)
       proof front_was_served(old self, self, address, consumer)
     }
   }
 }
 
 // Sends a value from memory back to a thread.
-fn Core.deliver(edit self, slot: Slot, destination: Register, value: u32) {
+fn Core.deliver(edit self, slot: Slot, address: u32, destination: Register, value: u32) {
   proved require not @scheduler.is_active(slot)
 
   @threads[slot].set(destination, value)
-  @scheduler.launch(slot, @config.memory_latency)
+  @launch_access(slot, address)
+}
+
+// Puts a thread's access in flight, once it has taken effect. A bank takes accesses in the order of
+// these calls, so an instruction's own has to come before that of a waiter that it serves.
+fn Core.launch_access(edit self, slot: Slot, address: u32) {
+  proved require not @scheduler.is_active(slot)
+
+  @scheduler.launch(slot, @banks.access(address, @cycle) else @config.memory_latency)
 }
 
 fn Core.spawn(edit self, parent: Slot, entry: u32) {

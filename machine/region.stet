@@ -3,16 +3,33 @@
 // These settings come from outside, so every index and sum here has to be proved safe.
 must not panic
 
+import ./bank { BusyTime }
 import ./scheduler { Latency }
 
 pub const max_regions = 16
+
+pub type BankCount = Int where 1 <= it <= 1024
+pub type Stripe = Int where 1 <= it <= 1 << 32
 
 pub data Region {
   // It covers this many words, from this address on.
   start: Size,
   words: Size,
-  // This takes the place of memory_latency.
+  // This takes the place of memory_latency, and counts from when an access starts.
   latency: Latency,
+  banks: BankCount = 1,
+  // How many words in a row go to one bank, before the next has its turn.
+  stripe: Stripe = 1,
+  // With 0, a bank is never busy.
+  busy_time: BusyTime = 0,
+}
+
+pub fn Region.covers(self, address: u32) -> Bool { @start <= address < @end() }
+
+pub fn Region.bank_of(self, address: u32) -> Size {
+  require @covers(address)
+
+  (address - @start) / @stripe % @banks
 }
 
 // The index is the region's place in the list, counting from 0.

@@ -1,15 +1,21 @@
 // Chooses the thread that issues in each cycle, and times the instructions that are in flight.
 //
 // A thread that's waiting on a word, or for a free slot, isn't here at all. It comes back through
-// launch when it's served, so waiting costs nothing.
+// launch when it's served, so waiting costs nothing. One that's stalled at a bank is in flight.
 
+import ./bank { max_busy_time }
 import ./slots { Slot, SlotSet, distance, slot_count }
 import ./timeline { Turn, has_no_overlap, is_busy, is_clear_by, is_fair, turn_count, unused }
 
-// The number of cycles from an instruction's issue to the earliest issue of the thread's next one.
-// It's at least 2, so that no thread issues twice in a row. The upper limit keeps the wheel
-// within 1 MB.
-pub type Latency = Int where 2 <= it <= 65_535
+// This keeps the wheel within 1 MB, or about 3 MB with the longest stall.
+const max_latency = 65_535
+
+// The number of cycles from an instruction's issue to the earliest issue of the thread's next one,
+// unless it stalls. It's at least 2, so that no thread issues twice in a row.
+pub type Latency = Int where 2 <= it <= max_latency
+
+// A latency, together with any stall at a bank that comes before it.
+pub type Delay = Int where 2 <= it <= slot_count * max_busy_time + max_latency
 
 pub type Scheduler {
   ready: SlotSet,
@@ -91,7 +97,7 @@ pub type Scheduler {
   }
 
 // Starts with the thread in slot 0 ready.
-pub fn Scheduler.new(longest: Latency) -> Scheduler {
+pub fn Scheduler.new(longest: Delay) -> Scheduler {
   var ready = SlotSet.empty()
   ready.add(0)
   wheel = List.filled(longest + 1, SlotSet.empty())
@@ -177,14 +183,14 @@ internal fn Scheduler.pick(edit self) -> Slot? {
 }
 
 // Puts a thread's instruction in flight. The thread is ready again after that many ticks.
-internal fn Scheduler.launch(edit self, slot: Slot, latency: Latency) {
-  require latency < @wheel.size
+internal fn Scheduler.launch(edit self, slot: Slot, delay: Delay) {
+  require delay < @wheel.size
   proved require not @is_active(slot)
   claim never allocates
   claim @ready == old @ready and @scan_start == old @scan_start and @timeline == old @timeline
   claim @wheel.size == old @wheel.size
   claim every other in 0..slot_count {
-    @ready_at(other) == if other == slot { @now() + latency } else { (old self).ready_at(other) }
+    @ready_at(other) == if other == slot { @now() + delay } else { (old self).ready_at(other) }
   }
 
   claim every other in 0..slot_count {
@@ -194,13 +200,13 @@ internal fn Scheduler.launch(edit self, slot: Slot, latency: Latency) {
   claim every cycles in 0..@wheel.size {
     every other in 0..slot_count {
       @is_due(other, cycles)
-        == if other == slot { cycles == latency } else { (old self).is_due(other, cycles) }
+        == if other == slot { cycles == delay } else { (old self).is_due(other, cycles) }
     }
   }
 
-  @wheel[@entry_after(latency)].add(slot)
+  @wheel[@entry_after(delay)].add(slot)
   @active.add(slot)
-  spec turn = Turn { slot, ready_since: @timeline.size - 1 + latency }
+  spec turn = Turn { slot, ready_since: @timeline.size - 1 + delay }
   @next_turns = proof_only(@next_turns.with_item_at(slot, turn))
 }
 

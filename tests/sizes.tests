@@ -1,6 +1,6 @@
 // The default machine, and addresses, targets and counts that are too large for 8 or 16 bits.
 
-import barrel { BadAddress, Config, Output, SlotUsage, Waiter, Word }
+import barrel { BadAddress, Config, Output, Region, SlotUsage, Waiter, Word }
 import ./helpers { finished, small, unfinished }
 
 // Cut to 8 or 16 bits, this is 1.
@@ -18,6 +18,9 @@ test "the defaults are those in README.md" {
     regions: [],
   }
 
+  region = Region { start: 0, words: 1, latency: 2 }
+  expect (region.banks, region.stripe, region.busy_time) == (1, 1, 0)
+
   report = barrel.run(barrel.assemble("load r1, [65535]\nemit r1\nhalt"))
   expect report.outputs == [Output { cycle: 100, slot: 0, value: 0 }]
   expect (report.cycles, report.slots.size, report.memory.size) == (105, 128, 65_536)
@@ -28,6 +31,9 @@ test "the ranges are those in README.md" {
   expect [0, 1, 128, 129].filter_map(n => barrel.SlotCount.of(n)) == [1, 128]
   expect [1, 2, 65_535, 65_536].filter_map(n => barrel.Latency.of(n)) == [2, 65_535]
   expect [-1, 0, 1 << 32, (1 << 32) + 1].filter_map(n => barrel.WordCount.of(n)) == [0, 1 << 32]
+  expect [0, 1, 1024, 1025].filter_map(n => barrel.BankCount.of(n)) == [1, 1024]
+  expect [0, 1, 1 << 32, (1 << 32) + 1].filter_map(n => barrel.Stripe.of(n)) == [1, 1 << 32]
+  expect [-1, 0, 1024, 1025].filter_map(n => barrel.BusyTime.of(n)) == [0, 1024]
 }
 
 test "each access reaches a far word, and no other" {

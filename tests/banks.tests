@@ -1,0 +1,105 @@
+// How a region's latency and its banks delay threads.
+
+import barrel { Config, Issue, Region, Report }
+import ./helpers { finished, unfinished }
+
+const dram = Region { start: 10, words: 64, latency: 20, banks: 4, stripe: 2, busy_time: 10 }
+
+fn with_region(region: Region) -> Config { Config { memory_words: 256, regions: [region] } }
+
+data Run { trace: List<Issue>, report: Report }
+
+fn traced(source: Str, region: Region = dram, input: [u32] = []) -> Run {
+  var trace = List<Issue>()
+  program = barrel.assemble(source)
+  report = barrel.run_traced(program, input, with_region(region), issue => trace.push(issue))
+  Run { trace, report }
+}
+
+// The cycles in which a slot issued.
+fn Run.issues(self, slot: Int) -> List<Int> {
+  @trace.filter(issue => issue.slot == slot).map(issue => issue.cycle)
+}
+
+// A store to this word issues in cycle 4, and a load of word 10 in cycle 5.
+fn store_then_load(word: Int) -> Text {
+  "spawn b\nload r1, [10]\nhalt\nb: store r0, [{word}]\nhalt"
+}
+
+fn many_loads(threads: Int, loads: Int, address: Str) -> Text {
+  """
+    move r1, {threads}
+    move r2, {loads}
+    s: sub r1, r1, 1
+      beq r1, r0, w
+      spawn w
+      jump s
+    w: load r3, [{address}]
+      sub r2, r2, 1
+      bne r2, r0, w
+      halt
+    """
+}
+
+test "a region's latency applies from its first word to its last" {
+  run = traced("load r1, [9]\nload r1, [10]\nload r1, [73]\nload r1, [74]\nhalt")
+  expect run.issues(0) == [0, 100, 120, 140, 240] and run.report.cycles == 241
+}
+
+test "an access stalls while its bank is busy" {
+  run = traced(store_then_load(each(11, 18)))
+  expect run.issues(0) == [0, 5, 34] and run.issues(1) == [4, 24]
+  expect run.report.cycles == 35
+}
+
+test "different banks work at once" {
+  report = traced(store_then_load(12)).report
+  expect report.cycles == 26
+}
+
+test "a bank with no busy time stalls nothing" {
+  report = traced(store_then_load(11), Region { ..dram, busy_time: 0 }).report
+  expect report.cycles == 26
+}
+
+test "a produce's access comes before that of the consume that it serves" {
+  run = traced("spawn b\nmove r1, 7\nproduce r1, [10]\nhalt\nb: consume r2, [10]\nemit r2\nhalt")
+  expect run.issues(0) == [0, 5, 9, 29] and run.issues(1) == [4, 39, 43]
+  expect run.report.results() == [7] and run.report.cycles == 44
+}
+
+test "a consume's access comes before that of the produce that it serves" {
+  run = traced("spawn b\nconsume r2, [10]\nhalt\nb: produce r0, [10]\nhalt", input: [0; 11])
+  expect run.issues(0) == [0, 5, 25] and run.issues(1) == [4, 35]
+}
+
+test "a stalled instruction has already taken effect" {
+  source = """
+    move r1, 7
+    store r0, [10]
+    store r1, [10]  ; This issues in cycle 24, and can't start until cycle 104.
+    halt
+    """
+
+  config = Config { ..with_region(Region { ..dram, busy_time: 100 }), max_cycles: 25 }
+  expect unfinished(source, config: config).report.memory[10].value == 7
+}
+
+test "a busy time may exceed the latency, and a run ends while its bank is busy" {
+  region = Region { start: 0, words: 1, latency: 2, busy_time: 50 }
+  run = traced("store r0, [0]\nstore r0, [0]\nhalt", region)
+  expect run.issues(0) == [0, 2, 52] and run.report.cycles == 53
+}
+
+test "more threads can't hide a busy bank" {
+  config = with_region(Region { start: 0, words: 256, latency: 100, banks: 8, busy_time: 20 })
+  report = finished(many_loads(100, 100, "0"), config: config)
+  expect (report.cycles, report.used_cycles()) == (200_109, 30_500)
+  expect finished(many_loads(100, 100, "r1"), config: config).cycles == 32_484
+}
+
+test "the longest line at a bank is timed exactly" {
+  config = with_region(Region { start: 0, words: 256, latency: 65_535, busy_time: 1024 })
+  report = finished(many_loads(128, 2, "0"), config: config)
+  expect (report.cycles, report.used_cycles()) == (326_684, 1408)
+}
