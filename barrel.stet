@@ -28,6 +28,8 @@ pub type Output = report.Output
 pub type Issue = report.Issue
 pub type Slot = slots.Slot
 pub type SlotUsage = report.SlotUsage
+pub type RegionUsage = report.RegionUsage
+pub type BankUsage = bank.BankUsage
 pub type Word = memory.Word
 
 pub type InvalidLine = assembler.InvalidLine

@@ -381,7 +381,7 @@ fn Core.deliver(edit self, slot: Slot, address: u32, destination: Register, valu
 fn Core.launch_access(edit self, slot: Slot, address: u32) {
   proved require not @scheduler.is_active(slot)
 
-  @scheduler.launch(slot, @banks.access(address, @cycle) else @config.memory_latency)
+  @scheduler.launch(slot, @banks.access(slot, address, @cycle) else @config.memory_latency)
 }
 
 fn Core.spawn(edit self, parent: Slot, entry: u32) {
@@ -459,6 +459,10 @@ fn Core.into_report(take self) -> Report {
   }
 
   memory = List.filled_by(@memory.size(), address => @memory.word(address))
-  slots = @threads[..@config.thread_slots].map(thread => thread.usage)
-  Report { memory, cycles: @cycle, slots, outputs: take @outputs }
+  slots = List.filled_by(@config.thread_slots, slot => SlotUsage {
+    ..@threads[slot].usage,
+    stalled: @banks.stalled(slot, @cycle),
+  })
+
+  Report { memory, cycles: @cycle, slots, regions: @banks.usage(@cycle), outputs: take @outputs }
 }

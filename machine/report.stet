@@ -1,6 +1,8 @@
 // What a run gives back: its results, its slot usage, and why it stopped if it didn't finish.
 
+import ./bank { BankUsage }
 import ./memory { Word }
+import ./region { Region }
 import ./slots { Slot }
 
 pub data Report {
@@ -12,6 +14,8 @@ pub data Report {
   cycles: Int,
   // One entry for each thread slot.
   slots: List<SlotUsage>,
+  // One entry for each region, in the order given.
+  regions: List<RegionUsage> = [],
 }
 
 pub data Output { cycle: Int, slot: Slot, value: u32 }
@@ -26,7 +30,11 @@ pub data SlotUsage {
   issued: Int = 0,
   // How many cycles they spent queued on a word or for a free slot.
   waited: Int = 0,
+  // How many cycles their accesses spent waiting for a busy bank.
+  stalled: Int = 0,
 }
+
+pub data RegionUsage { region: Region, banks: List<BankUsage> }
 
 // The emitted values alone.
 pub fn Report.results(self) -> List<u32> { @outputs.map(output => output.value) }
@@ -36,8 +44,13 @@ pub fn Report.used_cycles(self) -> Int { @slots.sum(usage => usage.issued) }
 pub fn Report.unused_cycles(self) -> Int { @cycles - @used_cycles() }
 
 // The share of the cycles in which an instruction issued, from 0 to 1.
-pub fn Report.utilization(self) -> F64 {
-  if @cycles == 0 { 0.0 } else { F64(@used_cycles()) / F64(@cycles) }
+pub fn Report.utilization(self) -> F64 { @share_of_run(@used_cycles()) }
+
+// The share of the cycles in which one of this report's banks was busy, from 0 to 1.
+pub fn Report.bank_utilization(self, bank: BankUsage) -> F64 { @share_of_run(bank.busy) }
+
+fn Report.share_of_run(self, cycles: Int) -> F64 {
+  if @cycles == 0 { 0.0 } else { F64(cycles) / F64(@cycles) }
 }
 
 // A run that ended before every thread had halted, with its report up to that point.

@@ -19,9 +19,9 @@ fn refusal(spans: [(Int, Int)]) -> (Int, RegionFault)? {
 
 fn single_words(count: Size) -> List<(Int, Int)> { List.filled_by(count, start => (start, 1)) }
 
-test "regions may touch, and come in any order" {
-  expect refusal([(128, 128), (0, 128)]) is none
-  expect refusal([(0, 128), (128, 128)]) is none
+test "regions may touch and come in any order, and are reported in the order given" {
+  config = with_spans(each([(128, 128), (0, 128)], [(0, 128), (128, 128)]))
+  expect finished("halt", config: config).regions.map(usage => usage.region) == config.regions
 }
 
 test "the first region at fault is refused" {

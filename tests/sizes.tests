@@ -57,6 +57,22 @@ test "each access reaches a far word, and no other" {
   expect report.memory[..far].all(word => word == Word { value: 0, is_full: false })
 }
 
+test "a region's start, stripe and banks go past 16 bits, or to their limits" {
+  (start, stripe, expected) = each(
+    (0, 1, 1),
+    (0, 64, 0),
+    (0, 65, 1008),
+    (0, far, 1),
+    (0, 1 << 32, 0),
+    (far, 1, 0),
+    (2, 1, 1023),
+  )
+  region = Region { start, words: far + 1 - start, latency: 7, banks: 1024, stripe }
+  report = finished("load r1, [{far}]\nhalt", config: Config { ..large, regions: [region] })
+  expect report.cycles == 8
+  expect report.regions[0].banks.find_where(bank => bank.accesses == 1) == expected
+}
+
 test "a thread that waits on a far word isn't served by a near one" {
   stop =
     unfinished("spawn other\nproduce r0, [1]\nhalt\nother: consume r1, [{far}]\nhalt", [], large)
