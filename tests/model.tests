@@ -1,9 +1,10 @@
 // A plain version of the machine that README.md describes. It shares only the report's types with
 // the real one: it reads the bytes itself, looks at every slot in every cycle, and keeps all the
-// requests in one list, which it searches from the start.
+// requests in one list, which it searches from the start. Its banks work and count cycle by cycle.
 
 import barrel {
-  BadAddress, Cause, Config, Issue, Need, Output, Report, SlotUsage, TooManyOutputs, Waiter, Word,
+  BadAddress, BankUsage, Cause, Config, Issue, Need, Output, RegionUsage, Report, SlotUsage,
+  TooManyOutputs, Waiter, Word,
 }
 
 // Everything that a caller can see of a run.
@@ -11,7 +12,7 @@ pub data Outcome { trace: List<Issue>, report: Report, cause: Cause? }
 
 data Thread {
   is_alive: Bool = false,
-  // None while the thread waits, or if there's no thread.
+  // None while the thread waits or is stalled, or if there's no thread.
   ready_at: Int? = none,
   pc: Size = 0,
   registers: [u32; 16] = [0; 16],
@@ -19,11 +20,17 @@ data Thread {
 
 data Fields { opcode: u8, d: u8, a: u8, b: u8, immediate: Int }
 
+// An access that has reached a bank, and hasn't started.
+data Access { slot: Int, region: Int, bank: Int }
+
 data Model {
   program: List<u8>,
   config: Config,
   threads: List<Thread>,
   requests: List<Waiter> = [],
+  accesses: List<Access> = [],
+  // For each region and bank, the cycles of work that it has left.
+  work_left: List<List<Int>>,
   trace: List<Issue> = [],
   report: Report,
   cause: Cause? = none,
@@ -34,11 +41,17 @@ pub fn run(program: [u8], input: [u32], config: Config) -> Outcome {
   memory.grow_to(config.memory_words, Word { value: 0, is_full: false })
   slots = List.filled(config.thread_slots, SlotUsage {})
   threads = List.filled(config.thread_slots, Thread {})
+  regions = config.regions.map(region => RegionUsage {
+    region,
+    banks: List.filled(region.banks, BankUsage {}),
+  })
+
   var model = Model {
     program,
     config,
     threads,
-    report: Report { outputs: [], memory, cycles: 0, slots },
+    work_left: config.regions.map(region => List.filled(region.banks, 0)),
+    report: Report { outputs: [], memory, cycles: 0, slots, regions },
   }
 
   model.threads[0] = Thread { is_alive: true, ready_at: 0 }
@@ -48,7 +61,7 @@ pub fn run(program: [u8], input: [u32], config: Config) -> Outcome {
 }
 
 fn Model.step(edit self) {
-  if @threads.all(thread => thread.ready_at is none) {
+  if @threads.all(thread => thread.ready_at is none) and @accesses.is_empty() {
     @cause = :deadlock(@requests.sorted_by(request => request.slot))
   } else if @config.max_cycles == @report.cycles {
     @cause = :out_of_cycles
@@ -58,6 +71,7 @@ fn Model.step(edit self) {
       @serve(@requests.remove(oldest))
     }
 
+    @run_banks()
     for request in @requests { @report.slots[request.slot].waited += 1 }
     @report.cycles += 1
   }
@@ -91,12 +105,11 @@ fn Model.issue(edit self, slot: Int) {
   value = u32.wrap(right + immediate)
   address = u32.wrap(left + immediate)
   uses_memory = opcode is 15..=18
-  latency = if uses_memory { @config.memory_latency } else { @config.pipeline_latency }
 
   @trace.push(Issue { cycle, slot, pc })
   @report.slots[slot].issued += 1
   @threads[slot].pc += 1
-  @threads[slot].ready_at = cycle + latency
+  @threads[slot].ready_at = cycle + @config.pipeline_latency
   if uses_memory and address >= @config.memory_words {
     @cause = :bad_address(BadAddress { slot, pc, address })
     return
@@ -108,8 +121,14 @@ fn Model.issue(edit self, slot: Int) {
     10..=14 => if [true, left == right, left != right, left < right, left >= right][opcode - 10] {
       @threads[slot].pc = immediate
     }
-    15 => @write(slot, d, @report.memory[address].value)
-    16 => @report.memory[address].value = u32(right)
+    15 => {
+      @write(slot, d, @report.memory[address].value)
+      @access(slot, address)
+    }
+    16 => {
+      @report.memory[address].value = u32(right)
+      @access(slot, address)
+    }
     17 => @request(slot, pc, :full_word(address))
     18 => @request(slot, pc, :empty_word(address))
     19 => @request(slot, pc, :free_slot)
@@ -152,25 +171,57 @@ fn Model.is_met(self, need: Need) -> Bool {
 fn Model.serve(edit self, request: Waiter) {
   slot = request.slot
   fields = @fetch(request.pc)
-  latency = if request.need is :free_slot {
-    @config.pipeline_latency
-  } else {
-    @config.memory_latency
-  }
-
-  @threads[slot].ready_at = @report.cycles + latency
   match request.need {
     :full_word(address) => {
       @write(slot, fields.d, @report.memory[address].value)
       @report.memory[address].is_full = false
+      @access(slot, address)
     }
     :empty_word(address) => {
       @report.memory[address] = Word { value: @threads[slot].registers[fields.b], is_full: true }
+      @access(slot, address)
     }
     :free_slot => {
+      @threads[slot].ready_at = @report.cycles + @config.pipeline_latency
       child = @threads.find_where(thread => not thread.is_alive) else panic("the need was met")
       @threads[child] = Thread { ..@threads[slot], pc: fields.immediate }
       @report.slots[child].threads += 1
+    }
+  }
+}
+
+fn Model.access(edit self, slot: Int, address: Int) {
+  @threads[slot].ready_at = @report.cycles + @config.memory_latency
+  for index, region in @config.regions {
+    offset = address - region.start
+    if 0 <= offset < region.words {
+      bank = offset.floor_div(region.stripe).floor_mod(region.banks)
+      @threads[slot].ready_at = none
+      @accesses.push(Access { slot, region: index, bank })
+      @report.regions[index].banks[bank].accesses += 1
+    }
+  }
+}
+
+fn Model.run_banks(edit self) {
+  for access in replace(edit @accesses, []) {
+    Access { slot, region, bank } = access
+    if @work_left[region][bank] == 0 {
+      @work_left[region][bank] = @config.regions[region].busy_time
+      @threads[slot].ready_at = @report.cycles + @config.regions[region].latency
+    } else {
+      @accesses.push(access)
+      @report.regions[region].banks[bank].stalled += 1
+      @report.slots[slot].stalled += 1
+    }
+  }
+
+  for region in 0..@work_left.size {
+    for bank in 0..@work_left[region].size {
+      if @work_left[region][bank] > 0 {
+        @work_left[region][bank] -= 1
+        @report.regions[region].banks[bank].busy += 1
+      }
     }
   }
 }

@@ -1,6 +1,6 @@
 // Runs random programs on the real machine and on the plain model, and compares every cycle.
 
-import barrel { Config, Issue, Unfinished }
+import barrel { Config, Issue, Region, Unfinished }
 import random { Rng }
 import ./model { Outcome }
 
@@ -19,7 +19,7 @@ fn run(program: [u8], input: [u32], config: Config) -> Outcome {
 }
 
 // Leans toward consume, produce and spawn, and toward a few words, so that threads often meet.
-fn random_program(edit rng: Rng) -> List<u8> {
+fn random_program(edit rng: Rng, words: Int) -> List<u8> {
   // Each program uses only some opcodes. With all of them, threads deadlock before many can halt.
   palette = List.filled_by(1 + rng.below(12), _ => if rng.chance(0.3) {
     17 + rng.below(3)
@@ -44,7 +44,7 @@ fn random_program(edit rng: Rng) -> List<u8> {
     bytes.extend([opcode, registers[rng.below(4)], a, registers[rng.below(4)]])
     immediate = match opcode {
       10..=14 | 19 => rng.below(size)
-      15..=18 => rng.below(2)
+      15..=18 => rng.below(words)
       else => rng.below(1 << rng.below(33))
     }
 
@@ -56,19 +56,57 @@ fn random_program(edit rng: Rng) -> List<u8> {
   bytes
 }
 
-fn compare(seed: Int, max_outputs: Size? = none) -> Outcome {
-  var rng = random.new(seed)
-  program = random_program(edit rng)
-  input = List.filled_by(rng.below(3), _ => u32.wrap(rng.next()))
-  config = Config {
+// Cuts memory into pieces, and makes regions of most of them, in any order.
+fn random_regions(edit rng: Rng, memory_words: Int) -> List<Region> {
+  var regions = List<Region>(), start = 0
+  while start < memory_words {
+    words = 1 + rng.below(memory_words - start)
+    if rng.chance(0.8) {
+      regions.push(Region {
+        start,
+        words,
+        latency: 2 + rng.below(1 << rng.below(8)),
+        banks: 1 + rng.below(4),
+        stripe: 1 + rng.below(3),
+        busy_time: rng.below(2 << rng.below(7)),
+      })
+    }
+
+    start += words
+  }
+
+  rng.shuffle(edit regions)
+  regions
+}
+
+fn random_config(edit rng: Rng) -> Config {
+  Config {
     thread_slots: [1, 2, 3, 8, 64, 65, 100, 128][rng.below(8)],
     pipeline_latency: 2 + rng.below(1 << rng.below(4)),
     memory_latency: 2 + rng.below(1 << rng.below(10)),
     memory_words: 4,
     max_cycles: rng.below(1500),
-    max_outputs,
   }
+}
 
+fn compare(seed: Int, max_outputs: Size? = none) -> Outcome {
+  var rng = random.new(seed)
+  program = random_program(edit rng, 2)
+  input = List.filled_by(rng.below(3), _ => u32.wrap(rng.next()))
+  agreed(program, input, Config { ..random_config(edit rng), max_outputs })
+}
+
+fn compare_with_regions(seed: Int) -> Outcome {
+  var rng = random.new(seed)
+  memory_words = 1 + rng.below(16)
+  program = random_program(edit rng, memory_words)
+  input = List.filled_by(rng.below(memory_words + 1), _ => u32.wrap(rng.next()))
+  regions = random_regions(edit rng, memory_words)
+  max_outputs = rng.below(100)
+  agreed(program, input, Config { ..random_config(edit rng), memory_words, max_outputs, regions })
+}
+
+fn agreed(program: [u8], input: [u32], config: Config) -> Outcome {
   outcome = run(program, input, config)
   expect outcome == model.run(program, input, config)
   outcome
@@ -84,6 +122,21 @@ test "they agree on programs that end in every way, and that fill the core" {
   expect outcomes.any(outcome => outcome.cause is some(:bad_address(_)))
   expect outcomes.any(outcome => outcome.cause is some(:deadlock(waiters)) and waiters.size == 128)
   expect outcomes.any(outcome => outcome.report.slots.get(127) is some(last) and last.threads > 1)
+}
+
+test "they agree with any regions" (seed: Int) { _ = compare_with_regions(seed) }
+
+test "they agree on programs that stall, and then end in every way" {
+  set_time_limit(120s)
+  outcomes = List
+    .filled_by(1500, seed => compare_with_regions(seed))
+    .filter(outcome => outcome.report.slots.any(usage => usage.stalled > 0))
+  expect outcomes.any(outcome => outcome.cause is none)
+  expect outcomes.any(outcome => outcome.cause is some(:out_of_cycles))
+  expect outcomes.any(outcome => outcome.cause is some(:bad_address(_)))
+  expect outcomes.any(outcome => outcome.cause is some(:deadlock(_)))
+  expect outcomes.any(outcome => outcome.cause is some(:too_many_outputs(_)))
+  expect outcomes.any(outcome => outcome.report.slots.get(127) is some(last) and last.stalled > 0)
 }
 
 test "max_outputs stops a run at the first emit past it, and changes no other run" {

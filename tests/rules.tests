@@ -1,10 +1,11 @@
 // Checks the rules in NOTES.md from outside, on traces of many threads that share one word.
 
-import barrel { Config, Issue, Report }
+import barrel { Config, Issue, Region, Report }
 
 type Pairs = Int where 1 <= it <= 63
 type FewPairs = Int where 1 <= it <= 8
 type ShortLatency = Int where 2 <= it <= 40
+type ShortBusyTime = Int where 0 <= it <= 60
 
 const rounds = 3
 
@@ -50,8 +51,21 @@ const exit_pcs = [16, 17, 25]
 
 data Run { config: Config, trace: List<Issue>, report: Report }
 
-fn traced(pairs: Pairs, seed: u32, pipeline_latency: Int, memory_latency: Int) -> Run {
-  config = Config { pipeline_latency, memory_latency, memory_words: 2, max_cycles: 200_000 }
+fn traced(
+  pairs: Pairs,
+  seed: u32,
+  pipeline_latency: Int,
+  memory_latency: Int,
+  regions: [Region] = [],
+) -> Run {
+  config = Config {
+    pipeline_latency,
+    memory_latency,
+    memory_words: 2,
+    max_cycles: 200_000,
+    regions,
+  }
+
   var trace = List<Issue>()
   report =
     barrel.run_traced(barrel.assemble(source(pairs, seed)), [], config, issue => trace.push(issue))
@@ -80,13 +94,18 @@ fn Run.check_values(self, pairs: Pairs) {
 
 // Works out when each produce and consume completes, by the cycle in which it issued. They take
 // effect alternately, each once it has issued and the one before has taken effect.
+//
+// Rules 10 to 12: in a region, each starts as soon as the bank has finished the one before.
 fn Run.completions(self) -> Map<Int, Int> {
-  var completions = Map<Int, Int>(), effect = 0
+  var completions = Map<Int, Int>(), effect = 0, free_at = 0
+  region = @config.regions.first()
   receives = @issues_at(receive_pc)
   for n, send in @issues_at(send_pc) {
     for issue in [send, receives[n]] {
       effect = max(effect, issue.cycle)
-      completions[issue.cycle] = effect + @config.memory_latency
+      start = max(effect, free_at)
+      free_at = start + (region?.busy_time else 0)
+      completions[issue.cycle] = start + (region?.latency else @config.memory_latency)
     }
   }
 
@@ -129,4 +148,26 @@ test "the rules hold for 127 threads" {
   run = traced(63, 1, each(2, 150), each(2, 100))
   run.check_values(63)
   run.check_timing()
+}
+
+test "the rules hold for a few threads that share a bank" (
+  pairs: FewPairs,
+  seed: u32,
+  pipeline_latency: ShortLatency,
+  latency: ShortLatency,
+  busy_time: ShortBusyTime,
+) {
+  run = traced(pairs, seed, pipeline_latency, 100, [
+    Region { start: 0, words: 1, latency, busy_time },
+  ])
+  run.check_values(pairs)
+  run.check_timing()
+}
+
+test "the rules hold for 127 threads that share a bank" {
+  region = Region { start: 0, words: 1, latency: each(2, 100), busy_time: each(1, 200) }
+  run = traced(63, 1, 4, 100, [region])
+  run.check_values(63)
+  run.check_timing()
+  expect run.report.regions[0].banks[0].stalled > 0
 }
