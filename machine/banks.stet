@@ -26,10 +26,13 @@ pub fn Banks.new(regions: [Region]) -> Banks {
   Banks { regions, by_region }
 }
 
+// The place in the list of the region that has this word.
+pub fn Banks.region_of(self, address: u32) -> Size? {
+  @regions.find_where(region => region.covers(address))
+}
+
 // Sends an access to its word's bank, and returns the number of cycles until its thread is ready.
-// Returns none if the word is in no region.
-internal fn Banks.access(edit self, slot: Slot, address: u32, cycle: Int) -> Delay? {
-  index = try @regions.find_where(region => region.covers(address))
+internal fn Banks.access(edit self, index: Size, slot: Slot, address: u32, cycle: Int) -> Delay {
   region = @regions[index]
   start = @by_region[index][region.bank_of(address)].admit(cycle)
   @by_slot[slot] = Stalls { last_start: start, total: @by_slot[slot].total + (start - cycle) }

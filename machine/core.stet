@@ -8,6 +8,7 @@
 //
 // The claims here use terms that this module's parts define. Those have no code that runs.
 
+import hint
 import ../program/format { Instruction, Opcode, Program, Register, is_runnable, register_count }
 import ./banks { Banks, longest_delay }
 import ./memory { Memory }
@@ -56,10 +57,14 @@ fn Config.longest_delay(self) -> Delay {
 // slot 0's count of threads, which starts at 1.
 const longest_run = Int.max_value() - 1
 
+// A SlotUsage without stalled, which the banks count. That keeps a Thread to 128 bytes, so that the
+// main loop can find one with a shift.
+type Counts { threads: Int = 0, issued: Int = 0, waited: Int = 0 }
+
 type Thread {
   registers: [u32; register_count] = [0; register_count],
   pc: Size = 0,
-  usage: SlotUsage = SlotUsage {},
+  usage: Counts = Counts {},
   waiting: Waiter? = none,
 }
 
@@ -381,7 +386,19 @@ fn Core.deliver(edit self, slot: Slot, address: u32, destination: Register, valu
 fn Core.launch_access(edit self, slot: Slot, address: u32) {
   proved require not @scheduler.is_active(slot)
 
-  @scheduler.launch(slot, @banks.access(slot, address, @cycle) else @config.memory_latency)
+  delay = if @banks.region_of(address) is some(index) {
+    @reach_bank(index, slot, address)
+  } else {
+    @config.memory_latency
+  }
+
+  @scheduler.launch(slot, delay)
+}
+
+// This stays out of line, so that a run with no regions pays only for the test that skips it.
+fn Core.reach_bank(edit self, region: Size, slot: Slot, address: u32) -> Delay {
+  hint.no_inline()
+  @banks.access(region, slot, address, @cycle)
 }
 
 fn Core.spawn(edit self, parent: Slot, entry: u32) {
@@ -459,9 +476,9 @@ fn Core.into_report(take self) -> Report {
   }
 
   memory = List.filled_by(@memory.size(), address => @memory.word(address))
-  slots = List.filled_by(@config.thread_slots, slot => SlotUsage {
-    ..@threads[slot].usage,
-    stalled: @banks.stalled(slot, @cycle),
+  slots = List.filled_by(@config.thread_slots, slot => {
+    Counts { threads, issued, waited } = @threads[slot].usage
+    SlotUsage { threads, issued, waited, stalled: @banks.stalled(slot, @cycle) }
   })
 
   Report { memory, cycles: @cycle, slots, regions: @banks.usage(@cycle), outputs: take @outputs }
