@@ -50,7 +50,16 @@ pub InvalidRegion is Shown {
 
 // Fails for the first region that's at fault.
 pub fn check_regions(regions: [Region], memory_words: Size) fails InvalidRegion {
+  claim succeeds == all_fit(regions, memory_words)
+  claim if fails refused {
+    refused.index < regions.size
+      and not fits(regions, refused.index, memory_words)
+      and every index in 0..refused.index { fits(regions, index, memory_words) }
+  }
+
   for index, region in regions {
+    invariant every done in 0..index { fits(regions, done, memory_words) }
+
     if region.fault_after(regions[..index], memory_words) is some(fault) {
       fail InvalidRegion { index, fault }
     }
@@ -67,3 +76,18 @@ fn Region.fault_after(self, earlier: [Region], memory_words: Size) -> RegionFaul
 
 // The address just past the last word.
 fn Region.end(self) -> Int { @start + @words }
+
+pub spec fn all_fit(regions: [Region], memory_words: Int) -> Bool {
+  every index in 0..regions.size { fits(regions, index, memory_words) }
+}
+
+// Whether the region at this place has words in memory, and none that an earlier one has.
+spec fn fits(regions: [Region], index: Size, memory_words: Int) -> Bool {
+  require index < regions.size
+
+  Region { start, words, .. } = regions[index]
+  index < 16 and 0 < words <= memory_words - start and every earlier in 0..index {
+    regions[earlier].start + regions[earlier].words <= start
+      or start + words <= regions[earlier].start
+  }
+}

@@ -3,7 +3,7 @@
 // A thread that's waiting on a word, or for a free slot, isn't here at all. It comes back through
 // launch when it's served, so waiting costs nothing. One that's stalled at a bank is in flight.
 
-import ./bank { max_busy_time }
+import ./bank { max_stall }
 import ./slots { Slot, SlotSet, distance, slot_count }
 import ./timeline { Turn, has_no_overlap, is_busy, is_clear_by, is_fair, turn_count, unused }
 
@@ -15,7 +15,7 @@ const max_latency = 65_535
 pub type Latency = Int where 2 <= it <= max_latency
 
 // A latency, together with any stall at a bank that comes before it.
-pub type Delay = Int where 2 <= it <= slot_count * max_busy_time + max_latency
+pub type Delay = Int where 2 <= it <= max_stall + max_latency
 
 pub type Scheduler {
   ready: SlotSet,
