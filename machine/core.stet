@@ -10,7 +10,7 @@
 
 import hint
 import ../program/format { Instruction, Opcode, Program, Register, is_runnable, register_count }
-import ./banks { Banks, longest_delay }
+import ./banks { Banks, lists_regions, longest_delay, region_at }
 import ./memory { Memory }
 import ./queue { Links, Queue }
 import ./region { Region }
@@ -48,8 +48,16 @@ pub data Config {
 
 // The longest that an instruction can be in flight.
 fn Config.longest_delay(self) -> Delay {
+  claim @is_timed_within(result)
+
   var longest: Delay = max(@pipeline_latency, @memory_latency)
-  for region in @regions { longest = max(longest, longest_delay(region)) }
+  for index, region in @regions {
+    invariant longest >= max(@pipeline_latency, @memory_latency)
+    invariant every done in 0..index { longest >= longest_delay(@regions[done]) }
+
+    longest = max(longest, longest_delay(region))
+  }
+
   longest
 }
 
@@ -135,6 +143,7 @@ fn Core.run_cycles(edit self, on_issue: fn(Issue)) fails Cause {
   claim @fits_config() and @cycle <= @config.cycle_limit()
   claim every thread in @threads { thread.counts_fit(@cycle) }
   claim @issues_are_counted()
+  claim @banks.last_arrival() <= @cycle
 
   // An instruction that fails stops the run, so no output is dropped silently.
   claim every Core.issue(_, _) failed fault {
@@ -154,6 +163,7 @@ fn Core.run_cycles(edit self, on_issue: fn(Issue)) fails Cause {
 
   claim if fails :deadlock(stuck) {
     not @scheduler.has_work()
+      and (every slot in 0..slot_count { not @is_stalled(slot) })
       and not stuck.is_empty()
       and (every waiter in stuck { @is_stuck(waiter) })
       and every thread in @threads {
@@ -245,7 +255,12 @@ fn Core.issue(edit self, slot: Slot) fails Cause {
     }
 
   claim uses_memory(instruction.opcode) or identical(@memory, old @memory)
-  claim @keeps_rules(old self, slot, instruction.opcode)
+  claim @keeps_rules(
+    old self,
+    slot,
+    instruction.opcode,
+    if uses_memory(instruction.opcode) { word } else { none },
+  )
   claim @scheduler.timeline == old @scheduler.timeline
   claim @code == old @code, @config == old @config, @cycle == old @cycle
   claim if succeeds { @is_sound(@cycle + 1) } else { @is_issuing(slot) }
@@ -314,7 +329,7 @@ fn Core.load(edit self, slot: Slot, address: u32, destination: Register) {
   claim never panics
   claim never allocates
   claim @has_executed(old self)
-  claim @keeps_rules(old self, slot, :load)
+  claim @keeps_rules(old self, slot, :load, address)
   claim @has_loaded(old self, address, slot, destination)
 
   @deliver(slot, address, destination, @memory.word(address).value)
@@ -325,7 +340,7 @@ fn Core.store(edit self, slot: Slot, address: u32, value: u32) {
   claim never panics
   claim never allocates
   claim @has_executed(old self)
-  claim @keeps_rules(old self, slot, :store)
+  claim @keeps_rules(old self, slot, :store, address)
   claim @has_stored(old self, address, value)
 
   @memory.store(address, value)
@@ -338,7 +353,7 @@ fn Core.consume(edit self, slot: Slot, address: u32, destination: Register) {
   claim never panics
   claim never allocates
   claim @has_executed(old self)
-  claim @keeps_rules(old self, slot, :consume)
+  claim @keeps_rules(old self, slot, :consume, address)
   claim @has_consumed(old self, address, slot)
 
   match @memory.consume(address, slot) {
@@ -358,7 +373,7 @@ fn Core.produce(edit self, slot: Slot, address: u32, value: u32) {
   claim never panics
   claim never allocates
   claim @has_executed(old self)
-  claim @keeps_rules(old self, slot, :produce)
+  claim @keeps_rules(old self, slot, :produce, address)
   claim @has_produced(old self, address, value)
 
   match @memory.produce(address, slot, value) {
@@ -375,7 +390,7 @@ fn Core.produce(edit self, slot: Slot, address: u32, value: u32) {
 
 // Sends a value from memory back to a thread.
 fn Core.deliver(edit self, slot: Slot, address: u32, destination: Register, value: u32) {
-  proved require not @scheduler.is_active(slot)
+  proved require @can_access(slot)
 
   @threads[slot].set(destination, value)
   @launch_access(slot, address)
@@ -384,7 +399,7 @@ fn Core.deliver(edit self, slot: Slot, address: u32, destination: Register, valu
 // Puts a thread's access in flight, once it has taken effect. A bank takes accesses in the order of
 // these calls, so an instruction's own has to come before that of a waiter that it serves.
 fn Core.launch_access(edit self, slot: Slot, address: u32) {
-  proved require not @scheduler.is_active(slot)
+  proved require @can_access(slot)
 
   delay = if @banks.region_of(address) is some(index) {
     @reach_bank(index, slot, address)
@@ -397,6 +412,8 @@ fn Core.launch_access(edit self, slot: Slot, address: u32) {
 
 // This stays out of line, so that a run with no regions pays only for the test that skips it.
 fn Core.reach_bank(edit self, region: Size, slot: Slot, address: u32) -> Delay {
+  proved require @can_access(slot), region_at(@banks.regions, address) == region
+
   hint.no_inline()
   @banks.access(region, slot, address, @cycle)
 }
@@ -406,7 +423,7 @@ fn Core.spawn(edit self, parent: Slot, entry: u32) {
   claim never panics
   claim never allocates
   claim @has_executed(old self)
-  claim @keeps_rules(old self, parent, :spawn)
+  claim @keeps_rules(old self, parent, :spawn, none)
   claim @has_spawned(old self, parent, entry)
   claim identical(@memory, old @memory)
 
@@ -424,7 +441,7 @@ fn Core.halt(edit self, slot: Slot) {
   claim never panics
   claim never allocates
   claim @has_executed(old self)
-  claim @keeps_rules(old self, slot, :halt)
+  claim @keeps_rules(old self, slot, :halt, none)
   claim @has_halted(old self, slot)
   claim identical(@memory, old @memory)
 
@@ -467,6 +484,7 @@ fn Core.end_wait(edit self, slot: Slot) -> Size {
 
 fn Core.into_report(take self) -> Report {
   proved require every thread in @threads { thread.counts_fit(@cycle) }
+  proved require @banks.last_arrival() <= @cycle
   claim never panics
   claim @is_shown_by(result)
 

@@ -3,24 +3,51 @@
 
 part of core
 
-spec fn Core.keeps_rules(self, before: Core, issuer: Slot, opcode: Opcode) -> Bool {
-  @keeps_time(before, opcode)
+// The word is the one that the instruction uses, if it's a memory instruction.
+spec fn Core.keeps_rules(self, before: Core, issuer: Slot, opcode: Opcode, word: u32?) -> Bool {
+  @keeps_time(before, word)
+    and @keeps_banks(before, issuer, word)
     and @keeps_threads(before, issuer, opcode)
     and @keeps_others(before, issuer, opcode)
     and @keeps_order(before)
 }
 
-// The scheduler's rules say how a ready thread is treated, and this says when a thread is ready:
-// exactly one latency after its instruction takes effect. Nothing disturbs it in the meantime.
-spec fn Core.keeps_time(self, before: Core, opcode: Opcode) -> Bool {
-  latency = if uses_memory(opcode) { @config.memory_latency } else { @config.pipeline_latency }
+// The scheduler's rules say how a ready thread is treated, and this says when a thread is ready.
+// Nothing disturbs it in the meantime.
+spec fn Core.keeps_time(self, before: Core, word: u32?) -> Bool {
   every slot in 0..slot_count {
     if before.scheduler.is_active(slot) {
       @scheduler.ready_at(slot) == before.scheduler.ready_at(slot)
         and @threads[slot] == before.threads[slot]
     } else {
-      not @scheduler.is_active(slot) or @scheduler.ready_at(slot) == @cycle + latency
+      not @scheduler.is_active(slot) or @scheduler.ready_at(slot) == @completion(slot, word)
     }
+  }
+}
+
+// An instruction completes exactly one latency after it takes effect, or in a region, after its
+// access starts.
+spec fn Core.completion(self, slot: Slot, word: u32?) -> Int {
+  address = word else return @cycle + @config.pipeline_latency
+  index = region_at(@config.regions, address) else return @cycle + @config.memory_latency
+  @banks.last_start(slot) + @config.regions[index].latency
+}
+
+// An instruction that takes effect in a region makes one access, in this cycle, and then so does
+// any waiter that it serves. One that waits makes none, and nothing else reaches a bank.
+spec fn Core.keeps_banks(self, before: Core, issuer: Slot, word: u32?) -> Bool {
+  if word is some(address)
+      and address < before.memory.size()
+      and region_at(@config.regions, address) is not none
+      and @need(issuer) is none {
+    with_own = before.banks.accesses + [@banks.latest_access(issuer, address, @cycle)]
+    if before.memory.waiters(address).first() is some(waiter) and @need(waiter) is none {
+      @banks.accesses == with_own + [@banks.latest_access(waiter, address, @cycle)]
+    } else {
+      @banks.accesses == with_own
+    }
+  } else {
+    identical(@banks, before.banks)
   }
 }
 
@@ -150,7 +177,7 @@ spec fn Core.has_started(self, before: Core, parent: Slot, child: Slot, entry: u
     and @threads[child].registers == before.threads[parent].registers
 }
 
-// Time has passed, and the threads, the memory and the outputs are as they were.
+// Time has passed, and the threads, the memory, the banks and the outputs are as they were.
 spec fn Core.has_only_waited(self, before: Core) -> Bool {
   identical(self, Core { ..before, cycle: @cycle, scheduler: @scheduler })
 }

@@ -15,6 +15,7 @@ pub spec fn Config.allows(self, report: Report) -> Bool {
     and @allows_outputs(report.outputs.size)
     and report.memory.size == @memory_words
     and report.slots.size == @thread_slots
+    and lists_regions(report.regions, @regions)
 }
 
 // Whether the report of an unfinished run bears out its cause.
@@ -50,12 +51,16 @@ spec fn Core.has_just_issued(self, emit: TooManyOutputs) -> Bool {
     and @code.get(emit.pc)?.opcode == :emit
 }
 
-// Whether a report has this core's cycles, outputs, memory and counts of issues.
+// Whether a report has this core's cycles, outputs, memory, regions and counts of issues.
 spec fn Core.is_shown_by(self, report: Report) -> Bool {
   has_memory = report.memory.size == @memory.size()
     and every address, word in report.memory { word == @memory.word(address) }
   has_issues = report.slots.size == @config.thread_slots
     and every slot, usage in report.slots { usage.issued == @threads[slot].usage.issued }
 
-  report.cycles == @cycle and report.outputs == @outputs and has_memory and has_issues
+  report.cycles == @cycle
+    and report.outputs == @outputs
+    and has_memory
+    and has_issues
+    and lists_regions(report.regions, @banks.regions)
 }

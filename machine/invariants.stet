@@ -15,6 +15,7 @@ spec fn Core.is_at_start(self, code: [Instruction], input: [u32], config: Config
   has_one_thread = @scheduler.ready_at(0) == 0
     and every slot in 1..config.thread_slots { @free_slots.has(slot) }
   is_cleared = @outputs.is_empty()
+    and @banks.accesses.is_empty()
     and @threads[0].pc == 0
     and every value in @threads[0].registers { value == 0 }
 
@@ -23,13 +24,16 @@ spec fn Core.is_at_start(self, code: [Instruction], input: [u32], config: Config
 
 // The core between instructions, when that many cycles have had their chance to issue one.
 spec fn Core.is_sound(self, cycles: Int) -> Bool {
-  @parts_agree(none) and every thread in @threads { thread.counts_fit(cycles) }
+  @parts_agree(none)
+    and @banks.accesses.size <= 2 * cycles
+    and every thread in @threads { thread.counts_fit(cycles) }
 }
 
 // The core once a thread has been picked, and until its instruction takes effect.
 spec fn Core.is_issuing(self, slot: Slot) -> Bool {
   @parts_agree(slot)
     and 0 <= @cycle < longest_run
+    and @banks.accesses.size <= 2 * @cycle
     and every thread in @threads { thread.counts_fit(@cycle) }
 }
 
@@ -61,6 +65,7 @@ spec fn Core.parts_agree(self, issuing: Slot?) -> Bool {
     and @word_queues_agree()
     and @queues_are_ordered()
     and @stays_in_code(issuing)
+    and @banks_agree()
 }
 
 // Each slot that's in use is in exactly one place: free, in a queue or with the scheduler. So no
@@ -123,8 +128,33 @@ spec fn Core.arrival(self, slot: Slot) -> Int { @threads[slot].waiting?.since el
 
 spec fn Core.need(self, slot: Slot) -> Need? { @threads[slot].waiting?.need }
 
+// A stalled thread's instruction is in flight, so it doesn't issue, and isn't in a queue.
+spec fn Core.banks_agree(self) -> Bool {
+  @banks.last_arrival() <= @cycle and every slot in 0..slot_count {
+    if @is_stalled(slot) {
+      @scheduler.ready_at(slot) is some(ready) and ready > @banks.last_start(slot)
+    }
+  }
+}
+
+spec fn Core.is_stalled(self, slot: Slot) -> Bool { @banks.last_start(slot) > @cycle }
+
+// Whether this thread has nothing in flight, and the banks can take an access from it.
+spec fn Core.can_access(self, slot: Slot) -> Bool {
+  not @scheduler.is_active(slot)
+    and not @is_stalled(slot)
+    and @banks.last_arrival() <= @cycle
+    and @banks.accesses.size < 1 << 64
+}
+
+spec fn Config.is_timed_within(self, delay: Int) -> Bool {
+  delay >= max(@pipeline_latency, @memory_latency)
+    and every region in @regions { delay >= longest_delay(region) }
+}
+
 spec fn Core.fits_config(self) -> Bool {
-  @scheduler.longest_latency() >= max(@config.pipeline_latency, @config.memory_latency)
+  @config.is_timed_within(@scheduler.longest_latency())
+    and @banks.regions == @config.regions
     and @memory.size() == @config.memory_words
     and @config.allows_outputs(@outputs.size)
 }
