@@ -384,6 +384,10 @@ fn Core.produce(edit self, slot: Slot, address: u32, value: u32) {
       consume = @code[@end_wait(consumer)]
       @deliver(consumer, address, consume.d, value)
       proof front_was_served(old self, self, address, consumer)
+      prove @threads_are_placed(none)
+      prove @spawners_agree()
+      prove @stays_in_code(none)
+      prove @banks_agree()
     }
   }
 }
@@ -429,11 +433,20 @@ fn Core.spawn(edit self, parent: Slot, entry: u32) {
 
   child = @free_slots.first_from(0) else {
     @spawners.push(parent, edit @spawner_links)
-    return @begin_wait(parent, :free_slot)
+    @begin_wait(parent, :free_slot)
+    prove @spawners_agree()
+    prove @word_queues_agree()
+    prove @queues_are_ordered()
+    return
   }
 
   @free_slots.remove(child)
   @start_child(parent, child, entry)
+  prove @threads_are_placed(none)
+  prove @spawners_agree()
+  prove @word_queues_agree()
+  prove @queues_are_ordered()
+  prove @stays_in_code(none)
 }
 
 fn Core.halt(edit self, slot: Slot) {
@@ -446,13 +459,15 @@ fn Core.halt(edit self, slot: Slot) {
   claim identical(@memory, old @memory)
 
   parent = @spawners.pop(@spawner_links) else return @free_slots.add(slot)
-  prove every other in @spawners.order { @arrival(parent) < @arrival(other) }
+  proof first_spawner_is_oldest(old self, parent)
   spawn = @code[@end_wait(parent)]
   prove spawn.opcode == :spawn and spawn.immediate < @code.size
   @start_child(parent, slot, spawn.immediate)
   prove @threads_are_placed(none)
   prove @spawners_agree()
   prove @word_queues_agree()
+  prove @queues_are_ordered()
+  prove @ends_only_wait_of(parent, old self)
   prove @keeps_order(old self)
   prove @stays_in_code(none)
 }

@@ -225,3 +225,15 @@ proof fn front_was_served(before: Core, after: Core, address: u32, front: Slot) 
     }
   }
 }
+
+// The spawn at the front of the queue arrived before every other that's waiting.
+proof fn first_spawner_is_oldest(core: Core, front: Slot) {
+  require core.spawners_agree(), core.is_by_arrival(core.spawners.order)
+  require core.spawners.order.first() == front
+  claim core.need(front) is some(:free_slot)
+  claim every slot in 0..slot_count {
+    if slot != front and core.need(slot) is some(:free_slot) {
+      core.arrival(front) < core.arrival(slot)
+    }
+  }
+}
