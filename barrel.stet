@@ -63,8 +63,9 @@ pub fn run(program: [u8], input: [u32] = [], config: Config = Config {}) -> Repo
   claim terminates
   claim (fails InvalidProgram(_)) == (format.decode(program) fails)
   claim if fails InputTooLarge(_) { input.size > config.memory_words }
-  claim if fails InvalidRegion(_) {
-    input.size <= config.memory_words and not region.all_fit(config.regions, config.memory_words)
+  claim if fails InvalidRegion(refused) {
+    input.size <= config.memory_words
+      and region.is_first_at_fault(config.regions, refused.index, config.memory_words)
   }
 
   claim before core.run(_, _, _, _) { region.all_fit(config.regions, config.memory_words) }

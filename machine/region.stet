@@ -51,11 +51,7 @@ pub InvalidRegion is Shown {
 // Fails for the first region that's at fault.
 pub fn check_regions(regions: [Region], memory_words: Size) fails InvalidRegion {
   claim succeeds == all_fit(regions, memory_words)
-  claim if fails refused {
-    refused.index < regions.size
-      and not fits(regions, refused.index, memory_words)
-      and every index in 0..refused.index { fits(regions, index, memory_words) }
-  }
+  claim if fails refused { is_first_at_fault(regions, refused.index, memory_words) }
 
   for index, region in regions {
     invariant every done in 0..index { fits(regions, done, memory_words) }
@@ -81,7 +77,14 @@ pub spec fn all_fit(regions: [Region], memory_words: Int) -> Bool {
   every index in 0..regions.size { fits(regions, index, memory_words) }
 }
 
-// Whether the region at this place has words in memory, and none that an earlier one has.
+pub spec fn is_first_at_fault(regions: [Region], index: Size, memory_words: Int) -> Bool {
+  index < regions.size
+    and not fits(regions, index, memory_words)
+    and every earlier in 0..index { fits(regions, earlier, memory_words) }
+}
+
+// Whether the region at this place is among the first sixteen, has words, all of them in memory,
+// and shares none with an earlier one.
 spec fn fits(regions: [Region], index: Size, memory_words: Int) -> Bool {
   require index < regions.size
 
