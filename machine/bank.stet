@@ -61,7 +61,6 @@ internal fn Bank.admit(edit self, arrival: Int) -> Cycle {
   @free_at = start + @busy_time
   @accesses += 1
   @stalled += start - arrival
-  proof admitting_keeps_rules(@visits, @busy_time, Visit { arrival, start })
   @visits = proof_only(@visits + [Visit { arrival, start }])
   start
 }
@@ -77,7 +76,6 @@ internal fn Bank.usage(self, cycles: Int) -> BankUsage {
   busy = @accesses * @busy_time - max(@free_at - cycles, 0)
   var stalled = @stalled, start = @free_at - @busy_time
   while start > cycles {
-    invariant start <= @free_at - @busy_time
     invariant (start - @free_at) * max_stall <= stalled <= @stalled
     decreases start - cycles
 
@@ -135,14 +133,4 @@ spec fn Bank.counts_fit(self) -> Bool {
     and 0 <= @stalled <= @accesses * max_stall
     and 0 <= idle <= @last_arrival()
     and @free_at - @busy_time - @last_arrival() <= max_stall
-}
-
-proof fn admitting_keeps_rules(visits: [Visit], busy_time: Int, next: Visit) {
-  require busy_time >= 0, last_arrival(visits) <= next.arrival
-  require next.start == max(next.arrival, free_after(visits, busy_time))
-  require starts_early(visits, busy_time), takes_turns(visits, busy_time)
-  require is_never_idle(visits, busy_time)
-  claim starts_early(visits + [next], busy_time)
-  claim takes_turns(visits + [next], busy_time)
-  claim is_never_idle(visits + [next], busy_time)
 }

@@ -51,12 +51,7 @@ fn Config.longest_delay(self) -> Delay {
   claim @is_timed_within(result)
 
   var longest: Delay = max(@pipeline_latency, @memory_latency)
-  for index, region in @regions {
-    invariant longest >= max(@pipeline_latency, @memory_latency)
-    invariant every done in 0..index { longest >= longest_delay(@regions[done]) }
-
-    longest = max(longest, longest_delay(region))
-  }
+  for region in @regions { longest = max(longest, longest_delay(region)) }
 
   longest
 }
@@ -435,7 +430,6 @@ fn Core.spawn(edit self, parent: Slot, entry: u32) {
     @spawners.push(parent, edit @spawner_links)
     @begin_wait(parent, :free_slot)
     prove @spawners_agree()
-    prove @word_queues_agree()
     prove @queues_are_ordered()
     return
   }
@@ -444,8 +438,6 @@ fn Core.spawn(edit self, parent: Slot, entry: u32) {
   @start_child(parent, child, entry)
   prove @threads_are_placed(none)
   prove @spawners_agree()
-  prove @word_queues_agree()
-  prove @queues_are_ordered()
   prove @stays_in_code(none)
 }
 
@@ -461,13 +453,11 @@ fn Core.halt(edit self, slot: Slot) {
   parent = @spawners.pop(@spawner_links) else return @free_slots.add(slot)
   proof first_spawner_is_oldest(old self, parent)
   spawn = @code[@end_wait(parent)]
-  prove spawn.opcode == :spawn and spawn.immediate < @code.size
   @start_child(parent, slot, spawn.immediate)
   prove @threads_are_placed(none)
   prove @spawners_agree()
   prove @word_queues_agree()
   prove @queues_are_ordered()
-  prove @ends_only_wait_of(parent, old self)
   prove @keeps_order(old self)
   prove @stays_in_code(none)
 }

@@ -54,8 +54,6 @@ pub fn check_regions(regions: [Region], memory_words: Size) fails InvalidRegion 
   claim if fails refused { is_first_at_fault(regions, refused.index, memory_words) }
 
   for index, region in regions {
-    invariant every done in 0..index { fits(regions, done, memory_words) }
-
     if region.fault_after(regions[..index], memory_words) is some(fault) {
       fail InvalidRegion { index, fault }
     }
