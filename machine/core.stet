@@ -8,7 +8,6 @@
 //
 // The claims here use terms that this module's parts define. Those have no code that runs.
 
-import hint
 import ../program/format { Instruction, Opcode, Program, Register, is_runnable, register_count }
 import ./banks { Banks, lists_regions, longest_delay, region_at }
 import ./memory { Memory }
@@ -318,7 +317,7 @@ fn Core.emit(edit self, slot: Slot, value: u32) fails Cause {
   @outputs.push(Output { cycle: @cycle, slot, value })
 }
 
-fn Core.load(edit self, slot: Slot, address: u32, destination: Register) {
+inline fn Core.load(edit self, slot: Slot, address: u32, destination: Register) {
   proved require @is_executing(slot, :load), address < @memory.size()
   proved require destination == @code[@threads[slot].pc - 1].d
   claim never panics
@@ -330,7 +329,7 @@ fn Core.load(edit self, slot: Slot, address: u32, destination: Register) {
   @deliver(slot, address, destination, @memory.word(address).value)
 }
 
-fn Core.store(edit self, slot: Slot, address: u32, value: u32) {
+inline fn Core.store(edit self, slot: Slot, address: u32, value: u32) {
   proved require @is_executing(slot, :store), address < @memory.size()
   claim never panics
   claim never allocates
@@ -388,7 +387,7 @@ fn Core.produce(edit self, slot: Slot, address: u32, value: u32) {
 }
 
 // Sends a value from memory back to a thread.
-fn Core.deliver(edit self, slot: Slot, address: u32, destination: Register, value: u32) {
+inline fn Core.deliver(edit self, slot: Slot, address: u32, destination: Register, value: u32) {
   proved require @can_access(slot)
 
   @threads[slot].set(destination, value)
@@ -397,24 +396,18 @@ fn Core.deliver(edit self, slot: Slot, address: u32, destination: Register, valu
 
 // Puts a thread's access in flight, once it has taken effect. A bank takes accesses in the order of
 // these calls, so an instruction's own has to come before that of a waiter that it serves.
-fn Core.launch_access(edit self, slot: Slot, address: u32) {
+//
+// This is inline, as are deliver, load and store, so that a run with no regions stays as fast.
+inline fn Core.launch_access(edit self, slot: Slot, address: u32) {
   proved require @can_access(slot)
 
   delay = if @banks.region_of(address) is some(index) {
-    @reach_bank(index, slot, address)
+    @banks.access(index, slot, address, @cycle)
   } else {
     @config.memory_latency
   }
 
   @scheduler.launch(slot, delay)
-}
-
-// This stays out of line, so that a run with no regions pays only for the test that skips it.
-fn Core.reach_bank(edit self, region: Size, slot: Slot, address: u32) -> Delay {
-  proved require @can_access(slot), region_at(@banks.regions, address) == region
-
-  hint.no_inline()
-  @banks.access(region, slot, address, @cycle)
 }
 
 fn Core.spawn(edit self, parent: Slot, entry: u32) {
