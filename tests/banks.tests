@@ -5,7 +5,9 @@ import ./helpers { finished, unfinished }
 
 const dram = Region { start: 10, words: 64, latency: 20, banks: 4, stripe: 2, busy_time: 10 }
 
-fn with_region(region: Region) -> Config { Config { memory_words: 256, regions: [region] } }
+fn with_region(region: Region) -> Config {
+  Config { memory_words: 256, max_cycles: 400_000, regions: [region] }
+}
 
 data Run { trace: List<Issue>, report: Report }
 

@@ -6,7 +6,7 @@ import ./helpers { finished }
 // Each span is a start and a number of words.
 fn with_spans(spans: [(Int, Int)]) -> Config {
   regions = spans.map(((start, words)) => Region { start, words, latency: 20 })
-  Config { memory_words: 256, regions }
+  Config { memory_words: 256, max_cycles: 1000, regions }
 }
 
 fn refusal(spans: [(Int, Int)]) -> (Int, RegionFault)? {
