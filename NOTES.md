@@ -1,7 +1,7 @@
 # Notes
 
 ## Open questions
-None.
+**Should the express lane be exempt from rule 5?** Its ticket says that the express thread issues ahead of any others that are ready. On a busy core it would then issue many times while another ready thread waits, which rule 5 forbids. The ticket doesn't name that rule, so the rule wins where they clash: the express thread doesn't issue again until each thread that was ready at its last issue has had a turn. So the lane gives it at most one issue in each round of the scan, and does little for a run of short instructions on a busy core. The ticket's six cases come out the same either way.
 
 ## Rules that must always hold
 1. No produced value is taken by two consuming loads, and none is lost unless the program stores over it.
@@ -16,8 +16,9 @@ None.
 10. A bank never works on two accesses in one cycle.
 11. A bank never lets one access overtake another.
 12. A bank is never idle while an access is stalled at it.
+13. The express thread gets no better place in a queue, or at a bank, than its arrival gives it.
 
-Rules 1 to 9 hold with any regions. A stalled thread's instruction is in flight, so the thread isn't ready, and is never part of a deadlock.
+These hold with any regions and any express slot. A stalled thread's instruction is in flight, so the thread isn't ready, and is never part of a deadlock.
 
 ## Other rules
 - An emptied word keeps its last value, which `load` and the report still show.
@@ -27,6 +28,8 @@ Rules 1 to 9 hold with any regions. A stalled thread's instruction is in flight,
 - A region with several faults is refused for the first of these: it has no words, it reaches past memory, it overlaps an earlier one, it's the seventeenth.
 - A bank whose `busy_time` is 0 works in no cycle, so an instruction's access and that of the waiter it serves both start at once.
 - A region may have more banks than its words can reach. The report lists them all.
+- While rule 5 holds the express thread back, the scan goes on as usual among the other slots. The express thread issues as soon as the rule allows, and that doesn't move the scan either.
+- Rule 5 is about threads, so a new thread in the express slot is never held back for the issues of the one before it.
 - In a run of no cycles, a bank's utilization is 0.
 - A field that an opcode doesn't use is ignored, but a register number above 15 is always refused.
 - Assembly is case-sensitive, and a line ends with LF or CR LF, but not with a CR alone.
