@@ -43,6 +43,9 @@ pub data Config {
   max_outputs: Size? = 10_000_000,
   // The parts of memory that have a timing of their own, in any order.
   regions: List<Region> = [],
+  // The thread in this slot issues ahead of the others that are ready, though never twice while one
+  // of them waits for its turn.
+  express_slot: Slot? = none,
 }
 
 // The longest that an instruction can be in flight.
@@ -117,7 +120,7 @@ pub fn run(take program: Program, input: [u32], config: Config, on_issue: fn(Iss
     code: program.code,
     config,
     free_slots,
-    scheduler: Scheduler.new(config.longest_delay()),
+    scheduler: Scheduler.new(config.longest_delay(), config.express_slot),
     memory: Memory.new(config.memory_words, input),
     banks: Banks.new(config.regions),
   }
@@ -463,7 +466,7 @@ fn Core.start_child(edit self, parent: Slot, child: Slot, entry: u32) {
   @threads[child].registers = @threads[parent].registers
   @threads[child].pc = entry
   @threads[child].usage.threads += 1
-  @scheduler.launch(child, @config.pipeline_latency)
+  @scheduler.start(child, @config.pipeline_latency)
   @scheduler.launch(parent, @config.pipeline_latency)
 }
 

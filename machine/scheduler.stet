@@ -19,8 +19,13 @@ pub type Delay = Int where 2 <= it <= max_stall + max_latency
 
 pub type Scheduler {
   ready: SlotSet,
-  // The scan starts just past the last thread that issued, so that every ready thread gets a turn.
+  // The scan starts just past the last thread that it found, so every ready thread gets a turn.
   scan_start: Slot,
+  // The scan leaves this slot out, and its thread issues ahead of the others.
+  pub readonly express_slot: Slot?,
+  // The threads that the express thread went ahead of, and that haven't issued since. It's held
+  // back until they have, so that it never issues twice while another thread is ready.
+  overtaken: SlotSet,
   // A timing wheel. Each entry has the threads whose instructions complete in one coming cycle.
   wheel: List<SlotSet>,
   // The wheel's entry for the current cycle.
@@ -97,13 +102,15 @@ pub type Scheduler {
   }
 
 // Starts with the thread in slot 0 ready.
-pub fn Scheduler.new(longest: Delay) -> Scheduler {
+pub fn Scheduler.new(longest: Delay, express_slot: Slot? = none) -> Scheduler {
   var ready = SlotSet.empty()
   ready.add(0)
   wheel = List.filled(longest + 1, SlotSet.empty())
   Scheduler {
     ready,
     scan_start: 0,
+    express_slot,
+    overtaken: SlotSet.empty(),
     wheel,
     hand: 0,
     active: ready,
@@ -174,12 +181,30 @@ internal fn Scheduler.pick(edit self) -> Slot? {
     turn_count(@timeline, slot) == turn_count(old @timeline, slot) + Int(result == slot)
   }
 
-  picked = try @ready.first_from(@scan_start)
+  picked = try @next_ready()
   @ready.remove(picked)
-  @scan_start = (picked + 1) % slot_count
+  if picked == @express_slot {
+    @overtaken = @ready
+  } else {
+    @scan_start = (picked + 1) % slot_count
+
+    // This test only saves time, in a run with no express slot.
+    if @express_slot is not none { @overtaken.remove(picked) }
+  }
+
   @active.remove(picked)
   @timeline = proof_only(@timeline.with_item_at(@timeline.size - 1, @next_turns[picked]))
   picked
+}
+
+fn Scheduler.next_ready(self) -> Slot? {
+  var scanned = @ready
+  if @express_slot is some(express) and @ready.has(express) {
+    if @overtaken.is_empty() { return express }
+    scanned.remove(express)
+  }
+
+  scanned.first_from(@scan_start)
 }
 
 // Puts a thread's instruction in flight. The thread is ready again after that many ticks.
@@ -208,6 +233,16 @@ internal fn Scheduler.launch(edit self, slot: Slot, delay: Delay) {
   @active.add(slot)
   spec turn = Turn { slot, ready_since: @timeline.size - 1 + delay }
   @next_turns = proof_only(@next_turns.with_item_at(slot, turn))
+}
+
+// Launches a new thread, which has overtaken nobody.
+internal fn Scheduler.start(edit self, slot: Slot, delay: Delay) {
+  require delay < @wheel.size
+  proved require not @is_active(slot)
+  claim never allocates
+
+  @launch(slot, delay)
+  if slot == @express_slot { @overtaken = SlotSet.empty() }
 }
 
 // Moves on to the next cycle, and readies the threads whose instructions complete in it.

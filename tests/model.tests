@@ -14,6 +14,8 @@ data Thread {
   is_alive: Bool = false,
   // None while the thread waits or is stalled, or if there's no thread.
   ready_at: Int? = none,
+  // The cycle of its latest issue.
+  issued_at: Int? = none,
   pc: Size = 0,
   registers: [u32; 16] = [0; 16],
 }
@@ -78,14 +80,29 @@ fn Model.step(edit self) {
 }
 
 fn Model.next_ready(self) -> Int? {
-  start = if @trace.last() is some(issue) { issue.slot + 1 } else { 0 }
+  express = @config.express_slot
+  if express is some(slot) and slot < @threads.size and @may_go_first(@threads[slot]) {
+    return slot
+  }
+
+  last_scanned = @trace.last_where(issue => issue.slot != express)
+  start = if last_scanned is some(issue) { issue.slot + 1 } else { 0 }
   for step in 0..@threads.size {
     slot = (start + step) % @threads.size
-    if @threads[slot].ready_at is some(cycle) and cycle <= @report.cycles { return slot }
+    if slot != express and @threads[slot].is_ready_by(@report.cycles) { return slot }
   }
 
   none
 }
+
+// Rule 5: it may not if another thread has been ready ever since its last issue.
+fn Model.may_go_first(self, thread: Thread) -> Bool {
+  if not thread.is_ready_by(@report.cycles) { return false }
+  issued_at = thread.issued_at else return true
+  not @threads.any(other => other.is_ready_by(issued_at))
+}
+
+fn Thread.is_ready_by(self, cycle: Int) -> Bool { @ready_at is some(ready) and ready <= cycle }
 
 fn Model.fetch(self, pc: Size) -> Fields {
   bytes = @program[pc * 8..]
@@ -109,6 +126,7 @@ fn Model.issue(edit self, slot: Int) {
   @trace.push(Issue { cycle, slot, pc })
   @report.slots[slot].issued += 1
   @threads[slot].pc += 1
+  @threads[slot].issued_at = cycle
   @threads[slot].ready_at = cycle + @config.pipeline_latency
   if uses_memory and address >= @config.memory_words {
     @cause = :bad_address(BadAddress { slot, pc, address })
@@ -184,7 +202,7 @@ fn Model.serve(edit self, request: Waiter) {
     :free_slot => {
       @threads[slot].ready_at = @report.cycles + @config.pipeline_latency
       child = @threads.find_where(thread => not thread.is_alive) else panic("the need was met")
-      @threads[child] = Thread { ..@threads[slot], pc: fields.immediate }
+      @threads[child] = Thread { ..@threads[slot], pc: fields.immediate, issued_at: none }
       @report.slots[child].threads += 1
     }
   }

@@ -1,6 +1,6 @@
 // Runs random programs on the real machine and on the plain model, and compares every cycle.
 
-import barrel { Config, Issue, Region, Unfinished }
+import barrel { Config, Issue, Region, Slot, Unfinished }
 import random { Rng }
 import ./model { Outcome }
 
@@ -96,14 +96,15 @@ fn compare(seed: Int, max_outputs: Size? = none) -> Outcome {
   agreed(program, input, Config { ..random_config(edit rng), max_outputs })
 }
 
-fn compare_with_regions(seed: Int) -> Outcome {
+fn compare_with_regions(seed: Int, express_slot: Slot? = none) -> Outcome {
   var rng = random.new(seed)
   memory_words = 1 + rng.below(16)
   program = random_program(edit rng, memory_words)
   input = List.filled_by(rng.below(memory_words + 1), _ => u32.wrap(rng.next()))
   regions = random_regions(edit rng, memory_words)
   max_outputs = rng.below(100)
-  agreed(program, input, Config { ..random_config(edit rng), memory_words, max_outputs, regions })
+  config = Config { ..random_config(edit rng), memory_words, max_outputs, regions, express_slot }
+  agreed(program, input, config)
 }
 
 fn agreed(program: [u8], input: [u32], config: Config) -> Outcome {
@@ -137,6 +138,25 @@ test "they agree on programs that stall, and then end in every way" {
   expect outcomes.any(outcome => outcome.cause is some(:deadlock(_)))
   expect outcomes.any(outcome => outcome.cause is some(:too_many_outputs(_)))
   expect outcomes.any(outcome => outcome.report.slots.get(127) is some(last) and last.stalled > 0)
+}
+
+test "they agree with any express slot" (seed: Int, express_slot: Slot) {
+  _ = compare_with_regions(seed, express_slot)
+}
+
+test "they agree where the lane matters, and it never does in a slot that stays empty" {
+  set_time_limit(120s)
+  express_slot = each(0, 1, 2, 64, 127)
+  var has_mattered_in_a_reused_slot = false
+  for seed in 0..1500 {
+    plain = compare_with_regions(seed)
+    express = compare_with_regions(seed, express_slot)
+    threads = express.report.slots.get(express_slot)?.threads else 0
+    if threads == 0 { expect express == plain }
+    if threads > 1 and express != plain { has_mattered_in_a_reused_slot = true }
+  }
+
+  expect has_mattered_in_a_reused_slot
 }
 
 test "max_outputs stops a run at the first emit past it, and changes no other run" {

@@ -1,9 +1,10 @@
 // Checks the rules in NOTES.md from outside, on traces of many threads that share one word.
 
-import barrel { Config, Issue, Region, Report }
+import barrel { Config, Issue, Region, Report, Slot }
 
 type Pairs = Int where 1 <= it <= 63
 type FewPairs = Int where 1 <= it <= 8
+type LowSlot = Int where 0 <= it <= 16
 type ShortLatency = Int where 2 <= it <= 40
 type ShortBusyTime = Int where 0 <= it <= 60
 
@@ -57,6 +58,7 @@ fn traced(
   pipeline_latency: Int,
   memory_latency: Int,
   regions: [Region] = [],
+  express_slot: Slot? = none,
 ) -> Run {
   config = Config {
     pipeline_latency,
@@ -64,6 +66,7 @@ fn traced(
     memory_words: 2,
     max_cycles: 200_000,
     regions,
+    express_slot,
   }
 
   var trace = List<Issue>()
@@ -170,4 +173,26 @@ test "the rules hold for 127 threads that share a bank" {
   run.check_values(63)
   run.check_timing()
   expect run.report.regions[0].banks[0].stalled > 0
+}
+
+// Rule 13 too, since these checks go only by the order in which threads arrive.
+test "the rules hold for a few threads, with an express slot" (
+  pairs: FewPairs,
+  seed: u32,
+  pipeline_latency: ShortLatency,
+  latency: ShortLatency,
+  busy_time: ShortBusyTime,
+  express_slot: LowSlot,
+) {
+  region = Region { start: 0, words: 1, latency, busy_time }
+  run = traced(pairs, seed, pipeline_latency, 100, [region], express_slot)
+  run.check_values(pairs)
+  run.check_timing()
+}
+
+test "the rules hold for 127 threads, with an express slot" {
+  region = Region { start: 0, words: 1, latency: 2, busy_time: each(0, 20) }
+  run = traced(63, 1, 2, 100, [region], each(0, 1, 64, 126))
+  run.check_values(63)
+  run.check_timing()
 }
