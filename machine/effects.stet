@@ -8,6 +8,7 @@ spec fn Core.keeps_rules(self, before: Core, issuer: Slot, opcode: Opcode, word:
   @keeps_time(before, word)
     and @keeps_banks(before, issuer, word)
     and @keeps_threads(before, issuer, opcode)
+    and @marks_new_threads(before, issuer, opcode)
     and @keeps_others(before, issuer, opcode)
     and @keeps_order(before)
 }
@@ -61,6 +62,16 @@ spec fn Core.keeps_threads(self, before: Core, issuer: Slot, opcode: Opcode) -> 
     if @free_slots.has(slot) != before.free_slots.has(slot) {
       if @free_slots.has(slot) { opcode == :halt and slot == issuer } else { opcode == :spawn }
     }
+  }
+}
+
+// The scheduler takes a thread for a new one just if it's a spawn's child, in a slot that was free
+// or whose thread has halted. So its rules can tell two threads in one slot apart.
+spec fn Core.marks_new_threads(self, before: Core, issuer: Slot, opcode: Opcode) -> Bool {
+  every slot in 0..slot_count {
+    was_vacant = before.free_slots.has(slot) or (opcode == :halt and slot == issuer)
+    @scheduler.is_new(slot)
+      == (before.scheduler.is_new(slot) or (was_vacant and @scheduler.is_active(slot)))
   }
 }
 

@@ -5,7 +5,9 @@
 
 import ./bank { max_stall }
 import ./slots { Slot, SlotSet, distance, slot_count }
-import ./timeline { Turn, has_no_overlap, is_busy, is_clear_by, is_fair, turn_count, unused }
+import ./timeline {
+  Turn, has_issued_since, has_no_overlap, is_busy, is_clear_by, is_fair, turn_count, unused,
+}
 
 // This keeps the wheel within 1 MB, or about 3 MB with the longest stall.
 const max_latency = 65_535
@@ -48,7 +50,8 @@ pub type Scheduler {
   // While a thread was ready, no cycle went unused and no other thread issued twice.
   claim every cycle, entry in @timeline {
     if entry is some(turn) {
-      is_busy(@timeline, turn.ready_since, cycle) and is_fair(@timeline, turn.ready_since, cycle)
+      is_busy(@timeline, turn.ready_since, cycle)
+        and is_fair(@timeline, turn.ready_since, cycle, @express_slot)
     }
   }
 
@@ -56,18 +59,25 @@ pub type Scheduler {
   claim every slot in 0..slot_count {
     if @ready.has(slot) {
       since = @next_turns[slot].ready_since
-      is_busy(@timeline, since, @timeline.size - 1) and is_fair(@timeline, since, @timeline.size)
+      is_busy(@timeline, since, @timeline.size - 1)
+        and is_fair(@timeline, since, @timeline.size, @express_slot)
     }
   }
 
   // The scan will reach each of them before any thread that has issued since it became ready.
+  // The express slot isn't in the scan.
   claim every slot in 0..slot_count {
     every cycle, entry in @timeline {
       if @ready.has(slot) and cycle >= @next_turns[slot].ready_since and entry is some(turn) {
         distance(@scan_start, slot) < distance(@scan_start, turn.slot)
+          or slot == @express_slot
+          or turn.slot == @express_slot
       }
     }
   }
+
+  // The express thread has overtaken just the threads that have been ready since it issued.
+  claim every slot in 0..slot_count { @overtaken.has(slot) == @is_overtaken(slot) }
 
   // A thread is ready from the very cycle in which its instruction completes.
   claim every slot in 0..slot_count {
@@ -114,7 +124,9 @@ pub fn Scheduler.new(longest: Delay, express_slot: Slot? = none) -> Scheduler {
     wheel,
     hand: 0,
     active: ready,
-    next_turns: proof_only(range_list(0, slot_count).map(slot => Turn { slot, ready_since: 0 })),
+    next_turns: proof_only(
+      range_list(0, slot_count).map(slot => Turn { slot, ready_since: 0, is_first: true })
+    ),
     timeline: proof_only([none]),
   }
 }
@@ -134,6 +146,11 @@ pub spec fn Scheduler.is_active(self, slot: Slot) -> Bool { @active.has(slot) }
 // The cycle from which a thread may issue, or none if it isn't active.
 pub spec fn Scheduler.ready_at(self, slot: Slot) -> Int? {
   if @active.has(slot) { @next_turns[slot].ready_since } else { none }
+}
+
+// Whether a slot has a thread that hasn't issued yet.
+pub spec fn Scheduler.is_new(self, slot: Slot) -> Bool {
+  @active.has(slot) and @next_turns[slot].is_first
 }
 
 pub spec fn Scheduler.now(self) -> Int { @timeline.size - 1 }
@@ -160,10 +177,10 @@ internal fn Scheduler.pick(edit self) -> Slot? {
     @ready.has(slot) == ((old @ready).has(slot) and result != slot)
   }
 
-  // Every thread that's passed over is now nearer to its turn, and ahead of the one that issued.
-  claim if result is some(picked) {
+  // Every thread that the scan leaves is now nearer to its turn, and ahead of the one that issued.
+  claim if result is some(picked) and picked != @express_slot {
     every slot in 0..slot_count {
-      if @ready.has(slot) {
+      if @ready.has(slot) and slot != @express_slot {
         distance(@scan_start, slot) < distance(old @scan_start, slot)
           and distance(@scan_start, slot) < distance(@scan_start, picked)
       }
@@ -175,7 +192,22 @@ internal fn Scheduler.pick(edit self) -> Slot? {
   }
 
   claim @wheel == old @wheel and @hand == old @hand and @next_turns == old @next_turns
-  claim if result is none { @scan_start == old @scan_start }
+  claim @express_slot == old @express_slot
+
+  // The express thread issues whenever it's ready, unless it would overtake a thread twice.
+  claim if @express_slot is some(express) {
+    (result == express)
+      == ((old @ready).has(express)
+        and every slot in 0..slot_count { not (old self).is_overtaken(slot) })
+  }
+
+  // Only the issue of another slot moves the scan.
+  claim @scan_start
+    == if result is some(picked) and picked != @express_slot {
+      (picked + 1) % slot_count
+    } else {
+      old @scan_start
+    }
 
   claim every slot in 0..slot_count {
     turn_count(@timeline, slot) == turn_count(old @timeline, slot) + Int(result == slot)
@@ -207,13 +239,18 @@ fn Scheduler.next_ready(self) -> Slot? {
   scanned.first_from(@scan_start)
 }
 
-// Puts a thread's instruction in flight. The thread is ready again after that many ticks.
-internal fn Scheduler.launch(edit self, slot: Slot, delay: Delay) {
+// Puts a thread's instruction in flight. The thread is ready again after that many ticks. With
+// is_first, it's a new thread, which has overtaken nobody.
+internal fn Scheduler.launch(edit self, slot: Slot, delay: Delay, is_first: Bool = false) {
   require delay < @wheel.size
   proved require not @is_active(slot)
   claim never allocates
   claim @ready == old @ready and @scan_start == old @scan_start and @timeline == old @timeline
-  claim @wheel.size == old @wheel.size
+  claim @wheel.size == old @wheel.size and @express_slot == old @express_slot
+  claim every other in 0..slot_count {
+    @is_new(other) == if other == slot { is_first } else { (old self).is_new(other) }
+  }
+
   claim every other in 0..slot_count {
     @ready_at(other) == if other == slot { @now() + delay } else { (old self).ready_at(other) }
   }
@@ -231,18 +268,9 @@ internal fn Scheduler.launch(edit self, slot: Slot, delay: Delay) {
 
   @wheel[@entry_after(delay)].add(slot)
   @active.add(slot)
-  spec turn = Turn { slot, ready_since: @timeline.size - 1 + delay }
+  if is_first and slot == @express_slot { @overtaken = SlotSet.empty() }
+  spec turn = Turn { slot, ready_since: @timeline.size - 1 + delay, is_first }
   @next_turns = proof_only(@next_turns.with_item_at(slot, turn))
-}
-
-// Launches a new thread, which has overtaken nobody.
-internal fn Scheduler.start(edit self, slot: Slot, delay: Delay) {
-  require delay < @wheel.size
-  proved require not @is_active(slot)
-  claim never allocates
-
-  @launch(slot, delay)
-  if slot == @express_slot { @overtaken = SlotSet.empty() }
 }
 
 // Moves on to the next cycle, and readies the threads whose instructions complete in it.
@@ -299,6 +327,14 @@ fn Scheduler.entry_after(self, cycles: Size) -> Size {
 
 pub spec fn Scheduler.has_nobody_ready(self) -> Bool {
   every slot in 0..slot_count { not @ready.has(slot) }
+}
+
+// Whether a thread is ready, and the one that's now in the express slot has issued in the meantime.
+spec fn Scheduler.is_overtaken(self, slot: Slot) -> Bool {
+  @ready.has(slot)
+    and @express_slot is some(express)
+    and not @is_new(express)
+    and has_issued_since(@timeline, express, @next_turns[slot].ready_since)
 }
 
 // Whether a thread has an instruction that completes after that many ticks.

@@ -4,8 +4,9 @@
 
 import ./slots { Slot }
 
-// An issue, by a thread whose previous instruction completed in the cycle ready_since.
-pub spec data Turn { slot: Slot, ready_since: Int }
+// An issue, by a thread whose previous instruction completed in the cycle ready_since. For a
+// thread's first turn, that's the spawn that started it.
+pub spec data Turn { slot: Slot, ready_since: Int, is_first: Bool }
 
 // Whether a thread's instructions so far all issued early enough to be complete by that cycle.
 pub spec fn is_clear_by(timeline: [Turn?], slot: Slot, cycle: Int) -> Bool {
@@ -33,15 +34,21 @@ pub spec fn is_busy(timeline: [Turn?], from: Int, to: Int) -> Bool {
   }
 }
 
-// Whether no thread issued twice in from..to.
-pub spec fn is_fair(timeline: [Turn?], from: Int, to: Int) -> Bool {
+// Whether no thread issued twice in from..to. Nor did any slot, unless it's the express slot and a
+// new thread had moved in.
+pub spec fn is_fair(timeline: [Turn?], from: Int, to: Int, express_slot: Slot?) -> Bool {
   every cycle, entry in timeline {
     every earlier in 0..cycle {
       if from <= earlier and cycle < to and entry is some(turn) {
-        timeline[earlier]?.slot != turn.slot
+        timeline[earlier]?.slot != turn.slot or (turn.slot == express_slot and turn.is_first)
       }
     }
   }
+}
+
+// Whether a slot has issued in the cycle since, or in any later one.
+pub spec fn has_issued_since(timeline: [Turn?], slot: Slot, since: Int) -> Bool {
+  any cycle, entry in timeline { cycle >= since and entry?.slot == slot }
 }
 
 pub spec fn unused(cycles: Size) -> [Turn?] {
