@@ -1,0 +1,33 @@
+# Reviews
+
+## 2027-01-08, at 8d52239
+**No bug found.**
+
+### What was tried
+The package was called from a separate project that imports it.
+- About 23,000 runs of random programs were compared with a new model in Python. The traces, reports and causes all agreed, and `run` agreed with `run_traced`. They had 1 to 128 threads, many waiting on one word, touching regions, busy banks and express slots. They ended in all five ways, and some were run again with `max_cycles` at their last cycle and one short of it.
+- The assembler gave the expected bytes for a million labeled lines, in 0.7 s. It was also given 52 odd texts, such as numbers past 64 bits, labels named like registers or opcodes, and unusual white space.
+- The limits: 0 and 2^28 words (3.5 GB), the longest latencies and bank lines for a billion cycles, and a runaway `emit` (242 MB). No setting made a run unduly slow. A run with all 2^32 words needs more memory than there was.
+- README.md's examples run, and the demo prints its tables. An importer's `claim never panics` is proved.
+
+### For the owner to decide
+README.md or NOTES.md describes each of these, but each could hurt a user. A slash parts the lines of a program.
+
+1. **Should the express thread always go first?** The ticket says so, but it's held back to keep rule 5, which is the open question in NOTES.md. So the lane does almost nothing for short instructions on a busy core, **and on a full one it does almost nothing for loads either**. An engineer could conclude that priority doesn't help. These are the cycles from one of slot 0's issues to the next in the ticket's case 6, with ten loads or ten adds in place of its two loads, and `max_cycles` 40,000:
+
+   | Other threads | `load` (latency 100), no lane | With the lane | `add` (latency 4), no lane | With the lane |
+   |-|-|-|-|-|
+   | 90 | 181 | 100 | 91 | 88 |
+   | 110 | 111 | 108 | 111 | 108 |
+   | 127 | 128 | 125 | 128 | 125 |
+
+2. **Should `max_cycles` have a default?** On the defaults, `t: jump t` runs until it's stopped from outside.
+3. **Should a `memory_words` that the host has no room for be refused?** `halt` with 2^32 words, under an 8 GB cap, ended the calling program with "The program ran out of memory", and no failure to catch.
+4. **Should a report show that a `store` overwrote a produced value?** `move r1, 7 / produce r1, [0] / store r0, [0] / consume r2, [0] / emit r2 / halt` gives [0]. That's the settled rule, but nothing says that the 7 was lost.
+5. **Should `assemble` refuse a lone CR in a comment?** `"emit 1 ; c\remit 2\nhalt"` is assembled without its `emit 2`, and with no warning. It takes a file with mixed line endings.
+
+### What the proofs let through
+Each of these slips was planted in a scratch copy. It passed all 220 claims, and failed the tests against the model. The committed code has none of them.
+- A run's length has one `pipeline_latency` added after its last `halt`.
+- A run whose threads have all halted fails with a `bad_address` that no instruction used.
+- A `consume` sets the word that it empties to 0.
