@@ -31,3 +31,19 @@ Each of these slips was planted in a scratch copy. It passed all 220 claims, and
 - A run's length has one `pipeline_latency` added after its last `halt`.
 - A run whose threads have all halted fails with a `bad_address` that no instruction used.
 - A `consume` sets the word that it empties to 0.
+
+## 2027-01-08, a second review, at 7082ad1
+**No bug found,** and nothing to add to the five questions for the owner above.
+
+### What was tried
+This review looked where the first didn't, mostly from a separate project that imports the package.
+- **Known answers.** A prime sieve of up to 127 stages, a pipeline sort with many ties and a CRC-32 with a thread for each byte agreed with Python in 120 runs, on random latencies, regions and express slots. The CRC also ran on as few as 2 slots.
+- **Raw bytes.** 20,000 programs were written without the assembler, with junk in their unused fields, and many were damaged, cut short or doubled. All 9,569 valid ones ran, and each of the rest was refused with the right reason and instruction number.
+- **One setting changed,** on 3,000 of those. Reversing the regions only reversed their part of the report. Regions with no busy time and plain memory's latency changed no trace or result, and nor did an express slot that no thread used. The slots' stalls added up to the banks', and a report's methods matched its counts and its trace.
+- **Other ways to call it.** About 8,000 cases gave the same answers from tasks, from `tasks.isolated`, from `parallel.map`, and with `run` called inside `run_traced`'s closure. So did development, release and JavaScript builds.
+- **Sweeps and memory.** Thirty runaway emitters in a row peaked at 242 MB, as one does, and ten with the largest regions at 249 MB. Ten ran under README.md's cap of 730 MB. Memory didn't grow over 20,000 deadlocked runs. A word took 13 bytes.
+- **Long runs.** Runs of 4.6 and 9.2 billion cycles finished. In the second, the bank's count of accesses was right, and its 1.2 trillion stalled cycles matched the slots'.
+- **Whether the lane can slow its own thread.** Ten loads never took longer with it than without, among 1 to 127 other threads that jumped or loaded, with or without a busy bank.
+- **Speed.** The benchmark is about as fast as it was before each of the last three tickets. Its best of five runs is within 10% or faster, on a noisy machine.
+- **The assembler** didn't panic on 30,000 damaged copies of demo/switch.asm, or on 16,900 pairs of characters and words. It accepts a byte order mark.
+- **The demo** counted right with every packet sent to one port, at the edges of a burst, and with more threads than slots. Its tables match README.md line for line.
