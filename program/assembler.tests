@@ -27,10 +27,12 @@ test "a file from Windows gives the same bytes" {
   expect assemble("\u{feff}top: emit 1 ; one\r\njump top\r\n") == assemble("top: emit 1\njump top")
 }
 
-fn complaint(second_line: Str) -> Text {
-  _ = assemble("top: halt\n{second_line}") catch e { return "{e}" }
+fn verdict(source: Str) -> Text {
+  _ = assemble(source) catch e { return "{e}" }
   "accepted"
 }
+
+fn complaint(second_line: Str) -> Text { verdict("top: halt\n{second_line}") }
 
 test "a mistake is reported with its line" {
   expect complaint("wait") == "line 2: there's no instruction called 'wait'"
@@ -48,6 +50,22 @@ test "a mistake is reported with its line" {
 
 test "a mistake's line number counts the lines that have no instruction" {
   expect assemble("; a comment\n\ntop:\n{each("wait", "top:")}") fails InvalidLine { line: 4, .. }
+}
+
+test "a lone carriage return is refused wherever it is, ahead of any other mistake" {
+  (source, line) = each(
+    ("emit 1 ; c\remit 2\nhalt", 1),
+    ("; my program\remit 1\rhalt\r", 1),
+    ("emit\r1\nhalt", 1),
+    ("emit 1\r\r\nhalt", 1),
+    ("emit 1\nhalt\r", 2),
+    ("jump b\nhalt ; c\rb: halt", 2),
+    ("bogus\r\n\r\nhalt ; c\rhalt", 3),
+    ("-: halt\n\rhalt\n\r", 2),
+    ("\u{feff}\r", 1),
+  )
+
+  expect verdict(source) == "line {line}: a carriage return has no line feed after it"
 }
 
 const scraps: List<Text> = [

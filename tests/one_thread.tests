@@ -109,3 +109,8 @@ test "the longest latencies are timed exactly" {
 
   expect finished("load r1, [0]\nemit r1\nhalt", config: config).cycles == 65_535 + 65_534 + 1
 }
+
+test "a program that mixes CR LF with LF runs whole" {
+  report = finished("emit 1 ; c\r\nemit 2\nhalt", config: Config {})
+  expect report.results() == [1, 2] and report.cycles == 9
+}
