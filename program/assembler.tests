@@ -68,6 +68,54 @@ test "a lone carriage return is refused wherever it is, ahead of any other mista
   expect verdict(source) == "line {line}: a carriage return has no line feed after it"
 }
 
+// The parts of a line, from which a test knows its bytes without reading its text.
+data Parts { has_label: Bool, opcode: Opcode?, comment: Text?, ending: Ending }
+
+table Ending | text: Str | has_lone_cr: Bool {
+  lf         | "\n"      | false
+  cr_lf      | "\r\n"    | false
+  cr         | "\r"      | true
+  cr_cr_lf   | "\r\r\n"  | true
+}
+
+// Every operand comes to 0, given a label called top at the start. The line is never empty, so its
+// LF can't pair with a CR that ends the line before.
+fn Parts.written(self, label: Str) -> Text {
+  var text: Text = if @has_label { "{label}: " } else { " " }
+  if @opcode is some(opcode) {
+    operands = opcode.operands.map(kind => zero_operand(kind))
+    text.add("{opcode.mnemonic} {operands.join(", ")}")
+  }
+
+  if @comment is some(comment) { text.add(";" + comment.replace("\r", "").replace("\n", "")) }
+  text + @ending.text
+}
+
+table zero_operand(kind: Operand) -> Str {
+  :address => "[0]"
+  :target  => "top"
+  else     => "r0"
+}
+
+test "every instruction is assembled, or else a lone carriage return is refused" (
+  lines: List<Parts>,
+) {
+  // Few long programs would be accepted, so each is also tried without its badly ended lines.
+  chosen = each(lines, lines.filter(parts => not parts.ending.has_lone_cr))
+  var source = "top:\n", meant = List<u8>()
+  for i, parts in chosen {
+    source.add(parts.written("line_{i}"))
+    if parts.opcode is some(opcode) { meant.put_le64(u64(Int(opcode))) }
+  }
+
+  if chosen.find_where(parts => parts.ending.has_lone_cr) is some(i) {
+    expect verdict(source) == "line {i + 2}: a carriage return has no line feed after it"
+  } else {
+    expect assemble(source) == meant
+    expect assemble(source.trim_end()) == meant
+  }
+}
+
 const scraps: List<Text> = [
   "halt",
   "load ",
@@ -87,19 +135,33 @@ const scraps: List<Text> = [
   "\t",
   "\n",
   "\r",
+  "\r\n",
   "\u{b}",
   "\u{c}",
   "\u{a0}",
 ]
 
+fn jumble(picks: [u8]) -> Text { picks.map(pick => scraps[pick % scraps.size]).join("") }
+
 test "any jumble of syntax is assembled, or refused at one of its lines" (picks: List<u8>) {
-  source = picks.map(pick => scraps[pick % scraps.size]).join("")
+  source = jumble(picks)
   bytes = assemble(source) catch mistake {
     expect 1 <= mistake.line <= source.lines().size
     return
   }
 
   expect bytes.size % 8 == 0 and bytes.size / 8 <= source.lines().size
+}
+
+test "any jumble is refused for a carriage return just when it has a lone one" (picks: List<u8>) {
+  source = jumble(picks)
+  (before, after) = source.replace("\r\n", "\n").cut('\r')
+  if after is none {
+    expect not verdict(source).contains("carriage return")
+  } else {
+    line = before.count("\n") + 1
+    expect verdict(source) == "line {line}: a carriage return has no line feed after it"
+  }
 }
 
 test "any operands are assembled or refused, without a panic" (
