@@ -17,6 +17,7 @@
 11. A bank never lets one access overtake another.
 12. A bank is never idle while an access is stalled at it.
 13. The express thread gets no better place in a queue, or at a bank, than its arrival gives it.
+14. In text that `assemble` accepts, every instruction is assembled, and a comment hides nothing past the next CR or LF.
 
 These hold with any regions and any express slot. A stalled thread's instruction is in flight, so the thread isn't ready, and is never part of a deadlock.
 
@@ -32,5 +33,5 @@ These hold with any regions and any express slot. A stalled thread's instruction
 - Rule 5 is about threads, so a new thread in the express slot is never held back for the issues of the one before it.
 - In a run of no cycles, a bank's utilization is 0.
 - A field that an opcode doesn't use is ignored, but a register number above 15 is always refused.
-- Assembly is case-sensitive, and a line ends with LF or CR LF, but not with a CR alone.
+- Assembly is case-sensitive.
 - `assemble` doesn't check how a program ends, or that a label has an instruction after it. Those are left to `run`.

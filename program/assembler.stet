@@ -16,6 +16,7 @@ pub type Problem =
   | bad_label(Text)
   | repeated_label(Text)
   | unknown_label(Text)
+  | lone_carriage_return
 
 pub InvalidLine is Shown {
   fn text(self) -> Text {
@@ -28,6 +29,7 @@ pub InvalidLine is Shown {
       :bad_label(word) => "'{word}' isn't a label of letters, digits and underscores"
       :repeated_label(word) => "the label '{word}' is already defined"
       :unknown_label(word) => "the label '{word}' isn't defined"
+      :lone_carriage_return => "a carriage return has no line feed after it"
     }
 
     "line {@line}: {reason}"
@@ -38,9 +40,15 @@ pub InvalidLine is Shown {
 type Labels = Map<Text, u32>
 
 pub fn assemble(source: Str) -> List<u8> fails InvalidLine {
+  // A CR that's left in a line may have been meant to end it, so no line can be trusted.
+  lines = source.lines()
+  if lines.find_where(text => text.has('\r')) is some(index) {
+    fail InvalidLine { line: index + 1, problem: :lone_carriage_return }
+  }
+
   // Labels are collected first, since one can be used before it's defined.
   var labels = Labels(), statements = List<(Int, Str)>()
-  for index, text in source.lines() {
+  for index, text in lines {
     line = index + 1
     (label, statement) = split_line(text)
     if label is some(name) {
