@@ -52,6 +52,20 @@ test "a mistake's line number counts the lines that have no instruction" {
   expect assemble("; a comment\n\ntop:\n{each("wait", "top:")}") fails InvalidLine { line: 4, .. }
 }
 
+test "the earliest mistake is reported, and a line's label comes before its instruction" {
+  expect verdict("bogus\n-: halt") == "line 1: there's no instruction called 'bogus'"
+  expect verdict("bogus\na: halt\na: halt") == "line 1: there's no instruction called 'bogus'"
+  expect verdict("jump c\na: halt\na: halt\nb: halt") == "line 1: the label 'c' isn't defined"
+  expect verdict("a: halt\na: bogus") == "line 2: the label 'a' is already defined"
+}
+
+test "using a label is no mistake if any line has it, even one that's refused" {
+  expect verdict("jump b\na: halt\na: halt\nb: halt") == "line 3: the label 'a' is already defined"
+  expect verdict("jump b\nb: bogus") == "line 2: there's no instruction called 'bogus'"
+  expect verdict("jump a-b\na-b: bogus")
+    == "line 2: 'a-b' isn't a label of letters, digits and underscores"
+}
+
 test "a lone carriage return is refused wherever it is, ahead of any other mistake" {
   (source, line) = each(
     ("emit 1 ; c\remit 2\nhalt", 1),
