@@ -18,6 +18,7 @@
 12. A bank is never idle while an access is stalled at it.
 13. The express thread gets no better place in a queue, or at a bank, than its arrival gives it.
 14. In text that `assemble` accepts, every instruction is assembled, and a comment hides nothing past the next CR or LF.
+15. When text with no lone CR is refused, no earlier line has a mistake.
 
 These hold with any regions and any express slot. A stalled thread's instruction is in flight, so the thread isn't ready, and is never part of a deadlock.
 

@@ -46,18 +46,22 @@ pub fn assemble(source: Str) -> List<u8> fails InvalidLine {
     fail InvalidLine { line: index + 1, problem: :lone_carriage_return }
   }
 
-  // Labels are collected first, since one can be used before it's defined.
+  // Labels are collected first, since one can be used before it's defined. A mistake in one is
+  // held back until the statements above it have been checked, and those may use any line's label.
   var labels = Labels(), statements = List<(Int, Str)>()
+  var label_mistake: InvalidLine? = none
   for index, text in lines {
     line = index + 1
     (label, statement) = split_line(text)
     if label is some(name) {
-      define(edit labels, name, u32(statements.size)) catch problem {
-        fail InvalidLine { line, problem }
+      if label_mistake is none and label_problem(name, labels) is some(problem) {
+        label_mistake = InvalidLine { line, problem }
       }
+
+      labels[name] = u32(statements.size)
     }
 
-    if not statement.is_empty() { statements.push((line, statement)) }
+    if label_mistake is none and not statement.is_empty() { statements.push((line, statement)) }
   }
 
   var code = List<Instruction>()
@@ -69,6 +73,7 @@ pub fn assemble(source: Str) -> List<u8> fails InvalidLine {
     code.push(instruction)
   }
 
+  if label_mistake is some(mistake) { fail mistake }
   format.encode(code)
 }
 
@@ -79,13 +84,12 @@ fn split_line(text: Str) -> (Str?, Str) {
   if after is some(statement) { (before.trim(), statement.trim()) } else { (none, before.trim()) }
 }
 
-fn define(edit labels: Labels, name: Str, pc: u32) fails Problem {
+fn label_problem(name: Str, earlier: Labels) -> Problem? {
   if name.is_empty() or not name.bytes.all(c => c.is_letter() or c.is_digit() or c == '_') {
-    fail :bad_label(name)
+    return :bad_label(name)
   }
 
-  if labels.has(name) { fail :repeated_label(name) }
-  labels[name] = pc
+  if earlier.has(name) { :repeated_label(name) } else { none }
 }
 
 fn parse_statement(statement: Str, labels: Labels) -> Instruction fails Problem {
