@@ -198,6 +198,24 @@ test "every instruction is assembled, or else a lone carriage return is refused"
   }
 }
 
+const subtracts = "subtracts, but an operand can only add a number to a register"
+
+test "a subtraction is refused as one, and its register isn't blamed" {
+  expect verdict("load r2, [r1 - 1]\nhalt") == "line 1: 'r1 - 1' {subtracts}"
+  expect verdict("emit r1 - 1\nhalt") == "line 1: 'r1 - 1' {subtracts}"
+  expect verdict("emit r15-r2\nhalt") == "line 1: 'r15-r2' {subtracts}"
+  expect verdict("emit r1 - 1 + 2") == "line 1: 'r1 - 1 + 2' {subtracts}"
+}
+
+test "other mistakes with a minus sign aren't called subtractions" {
+  expect verdict("emit -1") == "line 1: '-1' isn't a number from 0 to 4294967295"
+  expect verdict("emit r1 + -1") == "line 1: '-1' isn't a number from 0 to 4294967295"
+  expect verdict("emit 2 - 1") == "line 1: '2 - 1' isn't a number from 0 to 4294967295"
+  expect verdict("emit r16 - 1") == "line 1: 'r16 - 1' isn't a register from r0 to r15"
+  expect verdict("move r1 - 1, 5") == "line 1: 'r1 - 1' isn't a register from r0 to r15"
+  expect verdict("load r2, r1 - 1") == "line 1: 'r1 - 1' isn't an address in square brackets"
+}
+
 const scraps: List<Text> = [
   "halt",
   "load ",
