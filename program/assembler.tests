@@ -216,6 +216,28 @@ test "other mistakes with a minus sign aren't called subtractions" {
   expect verdict("load r2, r1 - 1") == "line 1: 'r1 - 1' isn't an address in square brackets"
 }
 
+test "a register and a minus sign are a subtraction in every value and address, and nowhere else" (
+  register: Register,
+  rest: Text,
+) {
+  // Anything can follow the sign, so long as it stays within the operand.
+  tail = rest.split_in(ascii_set(",;:\r\n")).join("") + each("", " + 2")
+  text = "r{register}{each("", " ", "\t\u{c} ")}-{tail.trim_end()}"
+  for opcode in Opcode.all {
+    for i, kind in opcode.operands {
+      var operands: List<Text> = opcode.operands.map(other => "{zero_operand(other)}")
+      operands[i] = if kind is :address { "[ {text} ]" } else { text }
+      reason = match kind {
+        :value | :address => "'{text}' {subtracts}"
+        :register_d | :register_a | :register_b => "'{text}' isn't a register from r0 to r15"
+        :target => "the label '{text}' isn't defined"
+      }
+
+      expect complaint("{opcode.mnemonic} {operands.join(", ")}") == "line 2: {reason}"
+    }
+  }
+}
+
 const scraps: List<Text> = [
   "halt",
   "load ",
