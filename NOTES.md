@@ -35,4 +35,5 @@ These hold with any regions and any express slot. A stalled thread's instruction
 - In a run of no cycles, a bank's utilization is 0.
 - A field that an opcode doesn't use is ignored, but a register number above 15 is always refused.
 - Assembly is case-sensitive.
+- A value or an address that starts with a register and a minus sign is refused as a subtraction, whatever follows. But an address without its square brackets is refused for that first.
 - `assemble` doesn't check how a program ends, or that a label has an instruction after it. Those are left to `run`.

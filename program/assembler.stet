@@ -17,6 +17,7 @@ pub type Problem =
   | repeated_label(Text)
   | unknown_label(Text)
   | lone_carriage_return
+  | subtraction(Text)
 
 pub InvalidLine is Shown {
   fn text(self) -> Text {
@@ -30,6 +31,7 @@ pub InvalidLine is Shown {
       :repeated_label(word) => "the label '{word}' is already defined"
       :unknown_label(word) => "the label '{word}' isn't defined"
       :lone_carriage_return => "a carriage return has no line feed after it"
+      :subtraction(word) => "'{word}' subtracts, but an operand can only add a number to a register"
     }
 
     "line {@line}: {reason}"
@@ -127,6 +129,10 @@ fn parse_address(text: Str) -> (Register, u32) fails Problem {
 
 // Reads "r1 + 5", "r1" or "5". A missing register is r0, which always holds 0.
 fn parse_sum(text: Str) -> (Register, u32) fails Problem {
+  if text.cut('-') is (start, some(_)) and register_named(start.trim()) is not none {
+    fail :subtraction(text)
+  }
+
   (before, after) = text.cut('+')
   if after is some(number) {
     return (parse_register(before.trim()), parse_number(number.trim()))
@@ -136,8 +142,12 @@ fn parse_sum(text: Str) -> (Register, u32) fails Problem {
 }
 
 fn parse_register(text: Str) -> Register fails Problem {
-  number = text.strip_prefix("r")?.parse_digits(10) else fail :bad_register(text)
-  Register.of(number) else fail :bad_register(text)
+  register_named(text) else fail :bad_register(text)
+}
+
+fn register_named(text: Str) -> Register? {
+  number = try text.strip_prefix("r")?.parse_digits(10)
+  Register.of(number)
 }
 
 fn parse_number(text: Str) -> u32 fails Problem {
