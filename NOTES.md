@@ -1,7 +1,7 @@
 # Notes
 
 ## Open questions
-**Should the express lane be exempt from rule 5?** Its ticket says that the express thread issues ahead of any others that are ready. On a busy core it would then issue many times while another ready thread waits, which rule 5 forbids. The ticket doesn't name that rule, so the rule wins where they clash: the express thread doesn't issue again until each thread that was ready at its last issue has had a turn. So on a busy core it gets about one issue in each round of the scan at best, and the lane does little for a run of short instructions. The ticket's six cases come out the same either way.
+None.
 
 ## Rules that must always hold
 1. No produced value is taken by two consuming loads, and none is lost unless the program stores over it.

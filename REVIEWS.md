@@ -11,6 +11,8 @@ The package was called from a separate project that imports it.
 - README.md's examples run, and the demo prints its tables. An importer's `claim never panics` is proved.
 
 ### For the owner to decide
+*All five have since been settled. The first four stay as built, and a lone CR is now refused.*
+
 README.md or NOTES.md describes each of these, but each could hurt a user. A slash parts the lines of a program.
 
 1. **Should the express thread always go first?** The ticket says so, but it's held back to keep rule 5, which is the open question in NOTES.md. So the lane does almost nothing for short instructions on a busy core, **and on a full one it does almost nothing for loads either**. An engineer could conclude that priority doesn't help. These are the cycles from one of slot 0's issues to the next in the ticket's case 6, with ten loads or ten adds in place of its two loads, and `max_cycles` 40,000:

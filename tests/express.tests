@@ -66,14 +66,15 @@ test "an express access that reaches a bank first stalls the next" {
   expect finished(source, config: config).slots[..2].map(usage => usage.stalled) == [0, 9]
 }
 
-test "on a busy core, each of the express thread's loads costs just its latency" {
-  source = """
+// Slot 0 makes two loads, once this many other threads are busy.
+fn loads_beside(threads: Int) -> Text {
+  """
     spawn a
     consume r2, [0]
     load r2, [0]
     load r2, [0]
     halt
-    a: move r1, 90
+    a: move r1, {threads}
     s: sub r1, r1, 1
     beq r1, r0, p
     spawn w
@@ -81,12 +82,22 @@ test "on a busy core, each of the express thread's loads costs just its latency"
     p: produce r1, [0]
     w: jump w
     """
+}
 
+test "on a busy core, each of the express thread's loads costs just its latency" {
+  source = loads_beside(90)
   (config, cycles) =
     each((with_lane(none), [16_586, 16_767, 16_948]), (with_lane(0), [16_508, 16_608, 16_708]))
   expect trace_of(source, config).filter(issue => issue.pc is 2..=4).map(issue => issue.cycle)
     == cycles
   expect unfinished(source, config: config).cause == :out_of_cycles
+}
+
+test "on a full core, the lane does little even for loads" {
+  (slot, cost) = each((some(Slot(0)), 125), (none, 128))
+  trace = trace_of(loads_beside(127), Config { ..with_lane(slot), max_cycles: 40_000 })
+  issues = trace.filter(issue => issue.pc is 2..=4)
+  expect issues.map(issue => issue.cycle - issues[0].cycle) == [0, cost, 2 * cost]
 }
 
 // Slot 1 issues the instruction in cycle 5, and slot 0 in cycle 8. Slot 2 then lets both go ahead.
