@@ -10,17 +10,12 @@ None.
 4. A cycle goes unused only when no thread is ready.
 5. A ready thread is never starved: no other thread issues twice before it does.
 6. No program bytes can make the package panic, and a run that stops early says why. The one exception is that the host has to have room for the program and the input, and for the `memory_words` and `max_outputs` that the caller chose.
-7. A run never has more outputs than `max_outputs`, and never drops one without stopping and saying so.
-8. A run stops for too many outputs only at an `emit` that would pass the limit.
-9. No program can make a run's memory grow past what the caller's settings allow.
-10. A bank never works on two accesses in one cycle.
-11. A bank never lets one access overtake another.
-12. A bank is never idle while an access is stalled at it.
-13. The express thread gets no better place in a queue, or at a bank, than its arrival gives it.
-14. In text that `assemble` accepts, every instruction is assembled, and a comment hides nothing past the next CR or LF.
-15. When text with no lone CR is refused, no earlier line has a mistake.
-
-These hold with any regions and any express slot. A stalled thread's instruction is in flight, so the thread isn't ready, and is never part of a deadlock.
+7. A run never has more outputs than `max_outputs`. An `emit` that would pass the limit stops the run and says so, and nothing else stops a run for too many outputs, so no output is dropped silently.
+8. No program can make a run's memory grow past what the caller's settings allow.
+9. A bank takes its accesses in turn: it never works on two in one cycle, never lets one overtake another, and is never idle while one is stalled at it.
+10. The express thread gets no better place in a queue, or at a bank, than its arrival gives it.
+11. In text that `assemble` accepts, every instruction is assembled, and a comment hides nothing past the next CR or LF.
+12. When text with no lone CR is refused, no earlier line has a mistake.
 
 ## Other rules
 - An emptied word keeps its last value, which `load` and the report still show.
@@ -30,7 +25,6 @@ These hold with any regions and any express slot. A stalled thread's instruction
 - A region with several faults is refused for the first of these: it has no words, it reaches past memory, it overlaps an earlier one, it's the seventeenth.
 - A bank whose `busy_time` is 0 works in no cycle, so an instruction's access and that of the waiter it serves both start at once.
 - A region may have more banks than its words can reach. The report lists them all.
-- While rule 5 holds the express thread back, the scan goes on as usual among the other slots. The express thread issues as soon as the rule allows, and that doesn't move the scan either.
 - Rule 5 is about threads, so a new thread in the express slot is never held back for the issues of the one before it.
 - In a run of no cycles, a bank's utilization is 0.
 - A field that an opcode doesn't use is ignored, but a register number above 15 is always refused.

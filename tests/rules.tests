@@ -98,7 +98,7 @@ fn Run.check_values(self, pairs: Pairs) {
 // Works out when each produce and consume completes, by the cycle in which it issued. They take
 // effect alternately, each once it has issued and the one before has taken effect.
 //
-// Rules 10 to 12: in a region, each starts as soon as the bank has finished the one before.
+// Rule 9: in a region, each starts as soon as the bank has finished the one before.
 fn Run.completions(self) -> Map<Int, Int> {
   var completions = Map<Int, Int>(), effect = 0, free_at = 0
   region = @config.regions.first()
@@ -175,7 +175,7 @@ test "the rules hold for 127 threads that share a bank" {
   expect run.report.regions[0].banks[0].stalled > 0
 }
 
-// Rule 13 too, since these checks go only by the order in which threads arrive.
+// Rule 10 too, since these checks go only by the order in which threads arrive.
 test "the rules hold for a few threads, with an express slot" (
   pairs: FewPairs,
   seed: u32,
