@@ -1,7 +1,7 @@
 // How a region's latency and its banks delay threads, and what the report says of them.
 
-import barrel { Config, Issue, Region, Report, Waiter }
-import ./helpers { finished, unfinished }
+import barrel { Config, Region, Report, Waiter }
+import ./helpers { finished, traced, unfinished }
 
 const dram = Region { start: 10, words: 64, latency: 20, banks: 4, stripe: 2, busy_time: 10 }
 
@@ -9,19 +9,7 @@ fn with_region(region: Region) -> Config {
   Config { memory_words: 256, max_cycles: 400_000, regions: [region] }
 }
 
-data Run { trace: List<Issue>, report: Report }
-
-fn traced(source: Str, region: Region = dram, input: [u32] = []) -> Run {
-  var trace = List<Issue>()
-  program = barrel.assemble(source)
-  report = barrel.run_traced(program, input, with_region(region), issue => trace.push(issue))
-  Run { trace, report }
-}
-
-// The cycles in which a slot issued.
-fn Run.issues(self, slot: Int) -> List<Int> {
-  @trace.filter(issue => issue.slot == slot).map(issue => issue.cycle)
-}
+const with_dram = with_region(dram)
 
 // The accesses, busy cycles and stalled cycles of each bank in the first region.
 fn banks(report: Report) -> List<(Int, Int, Int)> {
@@ -56,42 +44,44 @@ fn many_loads(threads: Int, loads: Int, address: Str) -> Text {
 }
 
 test "a region's latency applies from its first word to its last" {
-  run = traced("load r1, [9]\nload r1, [10]\nload r1, [73]\nload r1, [74]\nhalt")
-  expect run.issues(0) == [0, 100, 120, 140, 240] and run.report.cycles == 241
+  source = "load r1, [9]\nload r1, [10]\nload r1, [73]\nload r1, [74]\nhalt"
+  run = traced(source, config: with_dram)
+  expect run.issue_cycles(0) == [0, 100, 120, 140, 240] and run.report.cycles == 241
   expect banks(run.report) == [(1, 10, 0), unused, unused, (1, 10, 0)]
 }
 
 test "an access stalls while its bank is busy" {
-  run = traced(store_then_load(each(11, 18)))
-  expect run.issues(0) == [0, 5, 34] and run.issues(1) == [4, 24]
+  run = traced(store_then_load(each(11, 18)), config: with_dram)
+  expect run.issue_cycles(0) == [0, 5, 34] and run.issue_cycles(1) == [4, 24]
   expect run.report.cycles == 35
   expect banks(run.report) == [(2, 20, 9), unused, unused, unused]
   expect delays(run.report) == [(0, 9), (0, 0)]
 }
 
 test "different banks work at once" {
-  report = traced(store_then_load(12)).report
+  report = finished(store_then_load(12), config: with_dram)
   expect report.cycles == 26
   expect banks(report) == [(1, 10, 0), (1, 10, 0), unused, unused]
 }
 
 test "a bank with no busy time stalls nothing" {
-  report = traced(store_then_load(11), Region { ..dram, busy_time: 0 }).report
+  report = finished(store_then_load(11), config: with_region(Region { ..dram, busy_time: 0 }))
   expect report.cycles == 26
   expect banks(report) == [(2, 0, 0), unused, unused, unused]
 }
 
 test "a produce's access comes before that of the consume that it serves" {
-  run = traced("spawn b\nmove r1, 7\nproduce r1, [10]\nhalt\nb: consume r2, [10]\nemit r2\nhalt")
-  expect run.issues(0) == [0, 5, 9, 29] and run.issues(1) == [4, 39, 43]
+  source = "spawn b\nmove r1, 7\nproduce r1, [10]\nhalt\nb: consume r2, [10]\nemit r2\nhalt"
+  run = traced(source, config: with_dram)
+  expect run.issue_cycles(0) == [0, 5, 9, 29] and run.issue_cycles(1) == [4, 39, 43]
   expect run.report.results() == [7] and run.report.cycles == 44
   expect banks(run.report) == [(2, 20, 10), unused, unused, unused]
   expect delays(run.report) == [(0, 0), (5, 10)]
 }
 
 test "a consume's access comes before that of the produce that it serves" {
-  run = traced("spawn b\nconsume r2, [10]\nhalt\nb: produce r0, [10]\nhalt", input: [0; 11])
-  expect run.issues(0) == [0, 5, 25] and run.issues(1) == [4, 35]
+  run = traced("spawn b\nconsume r2, [10]\nhalt\nb: produce r0, [10]\nhalt", [0; 11], with_dram)
+  expect run.issue_cycles(0) == [0, 5, 25] and run.issue_cycles(1) == [4, 35]
   expect delays(run.report) == [(0, 0), (1, 10)]
 }
 
@@ -109,14 +99,14 @@ test "a stalled instruction has already taken effect" {
 
 test "a busy time may exceed the latency, and a run ends while its bank is busy" {
   region = Region { start: 0, words: 1, latency: 2, busy_time: 50 }
-  run = traced("store r0, [0]\nstore r0, [0]\nhalt", region)
-  expect run.issues(0) == [0, 2, 52] and run.report.cycles == 53
+  run = traced("store r0, [0]\nstore r0, [0]\nhalt", config: with_region(region))
+  expect run.issue_cycles(0) == [0, 2, 52] and run.report.cycles == 53
   expect banks(run.report) == [(2, 53, 48)]
   expect run.report.bank_utilization(run.report.regions[0].banks[0]) == 1.0
 }
 
 test "a run that's out of cycles counts only those that it had" {
-  stop = unfinished(store_then_load(11), config: Config { ..with_region(dram), max_cycles: 10 })
+  stop = unfinished(store_then_load(11), config: Config { ..with_dram, max_cycles: 10 })
   expect stop.cause == :out_of_cycles
   expect banks(stop.report) == [(2, 6, 5), unused, unused, unused]
   expect delays(stop.report) == [(0, 5), (0, 0)]
@@ -125,14 +115,14 @@ test "a run that's out of cycles counts only those that it had" {
 }
 
 test "a run of no cycles lists its banks, and has used none of them" {
-  report = unfinished("halt", config: Config { ..with_region(dram), max_cycles: 0 }).report
+  report = unfinished("halt", config: Config { ..with_dram, max_cycles: 0 }).report
   expect banks(report) == [unused; 4]
   expect report.bank_utilization(report.regions[0].banks[0]) == 0.0
 }
 
 test "waiting for a word uses no bank" {
   source = "spawn b\nconsume r1, [10]\nhalt\nb: load r1, [10]\nhalt"
-  stop = unfinished(source, config: with_region(dram))
+  stop = unfinished(source, config: with_dram)
   expect stop.cause == :deadlock([Waiter { slot: 0, pc: 1, since: 5, need: :full_word(10) }])
   expect stop.report.cycles == 25
   expect banks(stop.report) == [(1, 10, 0), unused, unused, unused]

@@ -1,18 +1,10 @@
 // Who issues when one slot has the express lane, and what the lane leaves alone.
 
-import barrel { Config, Issue, Output, Region, Slot, Unfinished }
-import ./helpers { finished, unfinished }
+import barrel { Config, Issue, Output, Region, Slot }
+import ./helpers { finished, traced, traced_unfinished }
 
 fn with_lane(express_slot: Slot?) -> Config {
   Config { memory_words: 256, max_cycles: 20_000, express_slot }
-}
-
-// A run's issues, whether or not it finishes.
-fn trace_of(source: Str, config: Config) -> List<Issue> {
-  var trace = List<Issue>()
-  program = barrel.assemble(source)
-  _ = barrel.run_traced(program, [], config, issue => trace.push(issue)) catch Unfinished(_) {}
-  trace
 }
 
 // The slots that issued from one cycle to another, counting both.
@@ -30,8 +22,7 @@ test "the express thread issues ahead of one that's ready in the same cycle" {
   expect report.slots[..2].map(usage => usage.issued) == [3, 2]
 }
 
-test "there's no express slot by default" {
-  expect Config {}.express_slot is none
+test "with no express slot, the scan decides between the same two threads" {
   report = finished(two_emits, config: with_lane(none))
   expect report.results() == [2, 1] and report.cycles == 10
 }
@@ -44,9 +35,9 @@ test "the lane makes no difference in a slot that's first anyway, empty or left 
 }
 
 test "the scan keeps its place" {
-  source = "spawn a\na: spawn b\nb: spawn c\nc: halt"
-  expect finished(source, config: with_lane(6)).cycles == 20
-  expect slots_between(trace_of(source, with_lane(6)), 12, 19) == [1, 2, 6, 3, 4, 5, 7, 0]
+  run = traced("spawn a\na: spawn b\nb: spawn c\nc: halt", config: with_lane(6))
+  expect run.report.cycles == 20
+  expect slots_between(run.trace, 12, 19) == [1, 2, 6, 3, 4, 5, 7, 0]
 }
 
 test "a later thread in the slot has the lane too, and its child doesn't" {
@@ -60,10 +51,10 @@ test "a later thread in the slot has the lane too, and its child doesn't" {
 test "an express access that reaches a bank first stalls the next" {
   source = "spawn b\nload r1, [10]\nhalt\nb: store r0, [11]\nhalt"
   region = Region { start: 10, words: 64, latency: 20, banks: 4, stripe: 2, busy_time: 10 }
-  config = Config { ..with_lane(0), regions: [region] }
-  expect trace_of(source, config).map(issue => (issue.cycle, issue.slot))
+  run = traced(source, config: Config { ..with_lane(0), regions: [region] })
+  expect run.trace.map(issue => (issue.cycle, issue.slot))
     == [(0, 0), (4, 0), (5, 1), (24, 0), (34, 1)]
-  expect finished(source, config: config).slots[..2].map(usage => usage.stalled) == [0, 9]
+  expect run.report.slots[..2].map(usage => usage.stalled) == [0, 9]
 }
 
 // Slot 0 makes two loads, once this many other threads are busy.
@@ -85,18 +76,21 @@ fn loads_beside(threads: Int) -> Text {
 }
 
 test "on a busy core, each of the express thread's loads costs just its latency" {
-  source = loads_beside(90)
   (config, cycles) =
     each((with_lane(none), [16_586, 16_767, 16_948]), (with_lane(0), [16_508, 16_608, 16_708]))
-  expect trace_of(source, config).filter(issue => issue.pc is 2..=4).map(issue => issue.cycle)
-    == cycles
-  expect unfinished(source, config: config).cause == :out_of_cycles
+  run = traced_unfinished(loads_beside(90), config: config)
+  expect run.trace.filter(issue => issue.pc is 2..=4).map(issue => issue.cycle) == cycles
+  expect run.cause == :out_of_cycles
 }
 
 test "on a full core, the lane does little even for loads" {
   (slot, cost) = each((some(Slot(0)), 125), (none, 128))
-  trace = trace_of(loads_beside(127), Config { ..with_lane(slot), max_cycles: 40_000 })
-  issues = trace.filter(issue => issue.pc is 2..=4)
+  run = traced_unfinished(loads_beside(127), config: Config {
+    ..with_lane(slot),
+    max_cycles: 40_000,
+  })
+
+  issues = run.trace.filter(issue => issue.pc is 2..=4)
   expect issues.map(issue => issue.cycle - issues[0].cycle) == [0, cost, 2 * cost]
 }
 
@@ -138,8 +132,8 @@ test "the express thread stalls behind an access that arrived first" {
 // In cycle 18, slot 6 overtakes slots 7, 0, 1 and 2, so it can't issue in cycle 22. In cycle 23 it
 // overtakes 3, 4 and 5, and also 7, which becomes ready in that very cycle.
 test "the express thread is held back until those that it overtook have issued" {
-  trace = trace_of("spawn a\na: spawn b\nb: spawn c\nc: jump c", with_lane(6))
-  expect slots_between(trace, 14, 28) == [6, 3, 4, 5, 6, 7, 0, 1, 2, 6, 3, 4, 5, 7, 6]
+  run = traced_unfinished("spawn a\na: spawn b\nb: spawn c\nc: jump c", config: with_lane(6))
+  expect slots_between(run.trace, 14, 28) == [6, 3, 4, 5, 6, 7, 0, 1, 2, 6, 3, 4, 5, 7, 6]
 }
 
 // Slot 0's halt overtakes the busy threads, and hands its slot to slot 1's waiting spawn. The heir
@@ -162,7 +156,7 @@ test "a new thread in the express slot isn't held back for the one before it" {
     w: jump w
     """
 
-  trace = trace_of(source, Config { ..with_lane(0), thread_slots: 21 })
-  issues = trace.filter(issue => issue.slot == 0 and issue.pc >= 3)
+  run = traced_unfinished(source, config: Config { ..with_lane(0), thread_slots: 21 })
+  issues = run.trace.filter(issue => issue.slot == 0 and issue.pc >= 3)
   expect issues.map(issue => issue.cycle - issues[0].cycle) == [0, 4, 22]
 }

@@ -6,9 +6,7 @@ import barrel {
   BadAddress, BankUsage, Cause, Config, Issue, Need, Output, RegionUsage, Report, SlotUsage,
   TooManyOutputs, Waiter, Word,
 }
-
-// Everything that a caller can see of a run.
-pub data Outcome { trace: List<Issue>, report: Report, cause: Cause? }
+import ./helpers { Outcome }
 
 data Thread {
   is_alive: Bool = false,

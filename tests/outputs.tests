@@ -1,7 +1,7 @@
 // The limit on how many values a run may emit.
 
-import barrel { Config, Issue, TooManyOutputs, Unfinished }
-import ./helpers { finished, unfinished }
+import barrel { Config, Issue, TooManyOutputs }
+import ./helpers { finished, traced_unfinished, unfinished }
 
 const runaway = "top: emit 1\njump top"
 const three_emits = "emit 1\nemit 2\nemit 3\nhalt"
@@ -30,15 +30,15 @@ test "a run may emit exactly max_outputs" {
 
 test "the emit that would pass the limit issues and is traced, but adds no output" {
   config = Config { max_outputs: 2, max_cycles: each(none, 9) }
-  program = barrel.assemble(three_emits)
-  var trace = List<Issue>()
-  expect barrel.run_traced(program, [], config, issue => trace.push(issue)) fails Unfinished { .. }
-  expect trace.last() == Issue { cycle: 8, slot: 0, pc: 2 }
+  run = traced_unfinished(three_emits, config: config)
+  expect run.trace.last() == Issue { cycle: 8, slot: 0, pc: 2 }
+  expect run.cause == :too_many_outputs(TooManyOutputs { slot: 0, pc: 2 })
+  expect run.report.results() == [1, 2]
+  expect (run.report.used_cycles(), run.report.cycles) == (3, 9)
+}
 
-  stop = unfinished(three_emits, config: config)
-  expect stop.cause == :too_many_outputs(TooManyOutputs { slot: 0, pc: 2 })
-  expect stop.report.results() == [1, 2]
-  expect (stop.report.used_cycles(), stop.report.cycles) == (3, 9)
+test "the message names that emit, and the limit" {
+  stop = unfinished(three_emits, config: Config { max_outputs: 2, max_cycles: each(none, 9) })
   expect "{stop}"
     == "stopped after 9 cycles: instruction 2 in slot 0 tried to emit, but max_outputs is 2"
 }

@@ -1,22 +1,9 @@
 // Runs random programs on the real machine and on the plain model, and compares every cycle.
 
-import barrel { Config, Issue, Region, Slot, Unfinished }
+import barrel { Config, Region, Slot }
 import random { Rng }
-import ./model { Outcome }
-
-fn run(program: [u8], input: [u32], config: Config) -> Outcome {
-  var trace = List<Issue>()
-  report = barrel.run_traced(
-    program,
-    input,
-    config,
-    issue => trace.push(issue),
-  ) catch Unfinished(stop) {
-    return Outcome { trace, report: stop.report, cause: stop.cause }
-  }
-
-  Outcome { trace, report, cause: none }
-}
+import ./helpers { Outcome, outcome_of }
+import ./model
 
 // Leans toward consume, produce and spawn, and toward a few words, so that threads often meet.
 fn random_program(edit rng: Rng, words: Int) -> List<u8> {
@@ -108,7 +95,7 @@ fn compare_with_regions(seed: Int, express_slot: Slot? = none) -> Outcome {
 }
 
 fn agreed(program: [u8], input: [u32], config: Config) -> Outcome {
-  outcome = run(program, input, config)
+  outcome = outcome_of(program, input, config)
   expect outcome == model.run(program, input, config)
   outcome
 }

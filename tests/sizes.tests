@@ -1,7 +1,7 @@
 // The default machine, and addresses, targets and counts that are too large for 8 or 16 bits.
 
 import barrel { BadAddress, Config, Output, Region, SlotUsage, Waiter, Word }
-import ./helpers { finished, small, unfinished }
+import ./helpers { finished, small, traced, unfinished }
 
 // Cut to 8 or 16 bits, this is 1.
 const far = 0x1_0001
@@ -16,6 +16,7 @@ test "the defaults are those in README.md" {
     max_cycles: none,
     max_outputs: 10_000_000,
     regions: [],
+    express_slot: none,
   }
 
   region = Region { start: 0, words: 1, latency: 2 }
@@ -113,12 +114,11 @@ test "a far consume that had to wait fills its own register" {
 }
 
 test "a trace and an output give far instructions and late cycles" {
-  program = barrel.assemble(with_far_ending("jump far", "move r1, 7\nemit r1"))
-  config = Config { pipeline_latency: 40_000 }
-  var trace = List<(Int, Int)>()
-  report = barrel.run_traced(program, [], config, issue => trace.push((issue.cycle, issue.pc)))
-  expect trace == [(0, 0), (40_000, far), (80_000, far + 1), (120_000, far + 2)]
-  expect report.outputs == [Output { cycle: 80_000, slot: 0, value: 7 }]
+  source = with_far_ending("jump far", "move r1, 7\nemit r1")
+  run = traced(source, config: Config { pipeline_latency: 40_000 })
+  expect run.trace.map(issue => (issue.cycle, issue.pc))
+    == [(0, 0), (40_000, far), (80_000, far + 1), (120_000, far + 2)]
+  expect run.report.outputs == [Output { cycle: 80_000, slot: 0, value: 7 }]
 }
 
 test "a slot's counts go past 16 bits" {
