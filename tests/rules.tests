@@ -1,6 +1,7 @@
 // Checks the rules in NOTES.md from outside, on traces of many threads that share one word.
 
-import barrel { Config, Issue, Region, Report, Slot }
+import barrel { Config, Issue, Region }
+import ./helpers { Outcome, traced }
 
 type Pairs = Int where 1 <= it <= 63
 type FewPairs = Int where 1 <= it <= 8
@@ -31,7 +32,7 @@ fn source(pairs: Pairs, seed: u32) -> Text {
       beq r4, r0, send
       jump receive
     done: consume r0, [1]  ; Nobody halts until all have started, so each thread has its own slot.
-      produce r0, [1]
+    pass_on: produce r0, [1]
       halt
     start: move r3, {seed}
       move r5, {rounds * 1000}
@@ -39,54 +40,50 @@ fn source(pairs: Pairs, seed: u32) -> Text {
     next: add r1, r1, 1
       spawn pause
       blt r1, r7, next
-      produce r0, [1]
+    release: produce r0, [1]
       halt
     """
 }
 
-const send_pc = 1
-const receive_pc = 3
-
-// The accesses to word 1, whose timing these tests don't follow.
-const exit_pcs = [16, 17, 25]
-
-data Run { config: Config, trace: List<Issue>, report: Report }
-
-fn traced(
-  pairs: Pairs,
-  seed: u32,
-  pipeline_latency: Int,
-  memory_latency: Int,
-  regions: [Region] = [],
-  express_slot: Slot? = none,
-) -> Run {
-  config = Config {
-    pipeline_latency,
-    memory_latency,
-    memory_words: 2,
-    max_cycles: 200_000,
-    regions,
-    express_slot,
-  }
-
-  var trace = List<Issue>()
-  report =
-    barrel.run_traced(barrel.assemble(source(pairs, seed)), [], config, issue => trace.push(issue))
-  Run { config, trace, report }
+// The number of the instruction that has this label, which is the immediate of a jump to it.
+fn pc_of(label: Str) -> Size {
+  program = barrel.assemble("{source(1, 0)}\njump {label}")
+  program.load_le32(program.size - 4)
 }
 
-fn Run.issues_at(self, pc: Size) -> List<Issue> { @trace.filter(issue => issue.pc == pc) }
+const send_pc = pc_of("send")
+const receive_pc = pc_of("receive")
+
+// The accesses to word 1, whose timing these tests don't follow.
+const exit_pcs = [pc_of("done"), pc_of("pass_on"), pc_of("release")]
+
+const two_words = Config { memory_words: 2, max_cycles: 200_000 }
+
+// A region of just the word that the threads share.
+fn shared_bank(latency: Int, busy_time: Int) -> List<Region> {
+  [Region { start: 0, words: 1, latency, busy_time }]
+}
+
+// Runs this many producers and as many consumers, and checks the rules on what they did.
+fn check_rules(config: Config, pairs: Pairs, seed: u32 = 1) -> Outcome {
+  run = traced(source(pairs, seed), config: config)
+  check_values(run, pairs)
+  check_timing(run, config)
+  run
+}
+
+fn issues_at(run: Outcome, pc: Size) -> List<Issue> { run.trace.filter(issue => issue.pc == pc) }
 
 // Rules 1 and 2: the nth consume to arrive gets the value of the nth produce to arrive.
-fn Run.check_values(self, pairs: Pairs) {
+fn check_values(run: Outcome, pairs: Pairs) {
   var turns = [0; 128], sent = List<Int>(), received = List<Int>()
-  for issue in @issues_at(send_pc) {
+  for issue in issues_at(run, send_pc) {
     sent.push(issue.slot + 1000 * turns[issue.slot])
     turns[issue.slot] += 1
   }
 
-  for issue in @issues_at(receive_pc) {
-    emitted = @report.outputs.filter(output => output.slot == issue.slot)
+  for issue in issues_at(run, receive_pc) {
+    emitted = run.report.outputs.filter(output => output.slot == issue.slot)
     received.push(emitted[turns[issue.slot]].value)
     turns[issue.slot] += 1
   }
@@ -99,16 +96,16 @@ fn Run.check_values(self, pairs: Pairs) {
 // effect alternately, each once it has issued and the one before has taken effect.
 //
 // Rule 9: in a region, each starts as soon as the bank has finished the one before.
-fn Run.completions(self) -> Map<Int, Int> {
+fn completions_of(run: Outcome, config: Config) -> Map<Int, Int> {
   var completions = Map<Int, Int>(), effect = 0, free_at = 0
-  region = @config.regions.first()
-  receives = @issues_at(receive_pc)
-  for n, send in @issues_at(send_pc) {
+  region = config.regions.first()
+  receives = issues_at(run, receive_pc)
+  for n, send in issues_at(run, send_pc) {
     for issue in [send, receives[n]] {
       effect = max(effect, issue.cycle)
       start = max(effect, free_at)
       free_at = start + (region?.busy_time else 0)
-      completions[issue.cycle] = start + (region?.latency else @config.memory_latency)
+      completions[issue.cycle] = start + (region?.latency else config.memory_latency)
     }
   }
 
@@ -117,21 +114,21 @@ fn Run.completions(self) -> Map<Int, Int> {
 
 // Rules 3 to 5: a thread doesn't issue before it's ready, and every cycle from then until it does
 // goes to a different thread.
-fn Run.check_timing(self) {
-  completions = @completions()
+fn check_timing(run: Outcome, config: Config) {
+  completions = completions_of(run, config)
   var ready_at: [Int?; 128] = [none; 128]
-  for position, issue in @trace {
+  for position, issue in run.trace {
     if ready_at[issue.slot] is some(ready) {
       delay = issue.cycle - ready
       expect delay >= 0
-      expect @trace[position - delay].cycle == ready
-      expect Set.of(@trace[position - delay..position].map(other => other.slot)).size == delay
+      expect run.trace[position - delay].cycle == ready
+      expect Set.of(run.trace[position - delay..position].map(other => other.slot)).size == delay
     }
 
     ready_at[issue.slot] = if exit_pcs.has(issue.pc) {
       none
     } else {
-      completions.get(issue.cycle) else (issue.cycle + @config.pipeline_latency)
+      completions.get(issue.cycle) else (issue.cycle + config.pipeline_latency)
     }
   }
 }
@@ -142,15 +139,12 @@ test "the rules hold for a few threads" (
   pipeline_latency: ShortLatency,
   memory_latency: ShortLatency,
 ) {
-  run = traced(pairs, seed, pipeline_latency, memory_latency)
-  run.check_values(pairs)
-  run.check_timing()
+  _ = check_rules(Config { ..two_words, pipeline_latency, memory_latency }, pairs, seed)
 }
 
 test "the rules hold for 127 threads" {
-  run = traced(63, 1, each(2, 150), each(2, 100))
-  run.check_values(63)
-  run.check_timing()
+  config = Config { ..two_words, pipeline_latency: each(2, 150), memory_latency: each(2, 100) }
+  _ = check_rules(config, pairs: 63)
 }
 
 test "the rules hold for a few threads that share a bank" (
@@ -160,18 +154,13 @@ test "the rules hold for a few threads that share a bank" (
   latency: ShortLatency,
   busy_time: ShortBusyTime,
 ) {
-  run = traced(pairs, seed, pipeline_latency, 100, [
-    Region { start: 0, words: 1, latency, busy_time },
-  ])
-  run.check_values(pairs)
-  run.check_timing()
+  regions = shared_bank(latency, busy_time)
+  _ = check_rules(Config { ..two_words, pipeline_latency, regions }, pairs, seed)
 }
 
 test "the rules hold for 127 threads that share a bank" {
-  region = Region { start: 0, words: 1, latency: each(2, 100), busy_time: each(1, 200) }
-  run = traced(63, 1, 4, 100, [region])
-  run.check_values(63)
-  run.check_timing()
+  regions = shared_bank(latency: each(2, 100), busy_time: each(1, 200))
+  run = check_rules(Config { ..two_words, regions }, pairs: 63)
   expect run.report.regions[0].banks[0].stalled > 0
 }
 
@@ -184,15 +173,12 @@ test "the rules hold for a few threads, with an express slot" (
   busy_time: ShortBusyTime,
   express_slot: LowSlot,
 ) {
-  region = Region { start: 0, words: 1, latency, busy_time }
-  run = traced(pairs, seed, pipeline_latency, 100, [region], express_slot)
-  run.check_values(pairs)
-  run.check_timing()
+  regions = shared_bank(latency, busy_time)
+  _ = check_rules(Config { ..two_words, pipeline_latency, regions, express_slot }, pairs, seed)
 }
 
 test "the rules hold for 127 threads, with an express slot" {
-  region = Region { start: 0, words: 1, latency: 2, busy_time: each(0, 20) }
-  run = traced(63, 1, 2, 100, [region], each(0, 1, 64, 126))
-  run.check_values(63)
-  run.check_timing()
+  regions = shared_bank(latency: 2, busy_time: each(0, 20))
+  config = Config { ..two_words, pipeline_latency: 2, regions, express_slot: each(0, 1, 64, 126) }
+  _ = check_rules(config, pairs: 63)
 }
