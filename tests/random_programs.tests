@@ -76,35 +76,41 @@ fn random_config(edit rng: Rng) -> Config {
   }
 }
 
-fn compare(seed: Int, max_outputs: Size? = none) -> Outcome {
+// A run to try. Its output limit and its express slot are left for the test to choose.
+data Trial { program: List<u8>, input: List<u32>, config: Config }
+
+fn on_plain_memory(seed: Int) -> Trial {
   var rng = random.new(seed)
   program = random_program(edit rng, 2)
   input = List.filled_by(rng.below(3), _ => u32.wrap(rng.next()))
-  agreed(program, input, Config { ..random_config(edit rng), max_outputs })
+  Trial { program, input, config: random_config(edit rng) }
 }
 
-fn compare_with_regions(seed: Int, express_slot: Slot? = none) -> Outcome {
+fn on_regions(seed: Int) -> Trial {
   var rng = random.new(seed)
   memory_words = 1 + rng.below(16)
   program = random_program(edit rng, memory_words)
   input = List.filled_by(rng.below(memory_words + 1), _ => u32.wrap(rng.next()))
   regions = random_regions(edit rng, memory_words)
-  max_outputs = rng.below(100)
-  config = Config { ..random_config(edit rng), memory_words, max_outputs, regions, express_slot }
-  agreed(program, input, config)
+  Trial { program, input, config: Config { ..random_config(edit rng), memory_words, regions } }
 }
 
-fn agreed(program: [u8], input: [u32], config: Config) -> Outcome {
-  outcome = outcome_of(program, input, config)
-  expect outcome == model.run(program, input, config)
+// Checks that the machine and the model agree, and returns what they did.
+fn compare(trial: Trial, max_outputs: Size? = none, express_slot: Slot? = none) -> Outcome {
+  config = Config { ..trial.config, max_outputs, express_slot }
+  outcome = outcome_of(trial.program, trial.input, config)
+  expect outcome == model.run(trial.program, trial.input, config)
   outcome
 }
 
-test "the machine agrees with the model" (seed: Int) { _ = compare(seed) }
+// An output limit that some of the programs reach, and others don't.
+fn low_limit(seed: Int) -> Size { seed.floor_mod(100) }
+
+test "the machine agrees with the model" (seed: Int) { _ = compare(on_plain_memory(seed)) }
 
 test "they agree on programs that end in every way, and that fill the core" {
   set_time_limit(120s)
-  outcomes = List.filled_by(1000, seed => compare(seed))
+  outcomes = List.filled_by(1000, seed => compare(on_plain_memory(seed)))
   expect outcomes.any(outcome => outcome.cause is none)
   expect outcomes.any(outcome => outcome.cause is some(:out_of_cycles))
   expect outcomes.any(outcome => outcome.cause is some(:bad_address(_)))
@@ -112,12 +118,14 @@ test "they agree on programs that end in every way, and that fill the core" {
   expect outcomes.any(outcome => outcome.report.slots.get(127) is some(last) and last.threads > 1)
 }
 
-test "they agree with any regions" (seed: Int) { _ = compare_with_regions(seed) }
+test "they agree with any regions" (seed: Int) {
+  _ = compare(on_regions(seed), max_outputs: each(none, some(low_limit(seed))))
+}
 
 test "they agree on programs that stall, and then end in every way" {
   set_time_limit(120s)
   outcomes = List
-    .filled_by(1500, seed => compare_with_regions(seed))
+    .filled_by(1500, seed => compare(on_regions(seed), max_outputs: low_limit(seed)))
     .filter(outcome => outcome.report.slots.any(usage => usage.stalled > 0))
   expect outcomes.any(outcome => outcome.cause is none)
   expect outcomes.any(outcome => outcome.cause is some(:out_of_cycles))
@@ -128,7 +136,8 @@ test "they agree on programs that stall, and then end in every way" {
 }
 
 test "they agree with any express slot" (seed: Int, express_slot: Slot) {
-  _ = compare_with_regions(seed, express_slot)
+  _ = compare(on_plain_memory(seed), express_slot: express_slot)
+  _ = compare(on_regions(seed), low_limit(seed), express_slot)
 }
 
 test "they agree where the lane matters, and it never does in a slot that stays empty" {
@@ -136,8 +145,9 @@ test "they agree where the lane matters, and it never does in a slot that stays 
   express_slot = each(0, 1, 2, 64, 127)
   var has_mattered_in_a_reused_slot = false
   for seed in 0..1500 {
-    plain = compare_with_regions(seed)
-    express = compare_with_regions(seed, express_slot)
+    trial = on_regions(seed)
+    plain = compare(trial, low_limit(seed))
+    express = compare(trial, low_limit(seed), express_slot)
     threads = express.report.slots.get(express_slot)?.threads else 0
     if threads == 0 { expect express == plain }
     if threads > 1 and express != plain { has_mattered_in_a_reused_slot = true }
@@ -150,14 +160,15 @@ test "max_outputs stops a run at the first emit past it, and changes no other ru
   set_time_limit(120s)
   var has_stopped_a_child = false
   for seed in 0..1000 {
-    unlimited = compare(seed)
+    trial = on_plain_memory(seed)
+    unlimited = compare(trial)
     outputs = unlimited.report.outputs
     if outputs.is_empty() { continue }
-    expect compare(seed, outputs.size) == unlimited
+    expect compare(trial, max_outputs: outputs.size) == unlimited
 
     limit = seed % outputs.size
     refused = outputs[limit]
-    limited = compare(seed, limit)
+    limited = compare(trial, max_outputs: limit)
     expect limited.cause is some(:too_many_outputs(emit)) and emit.slot == refused.slot
     expect limited.report.outputs == outputs[..limit]
     expect limited.trace == unlimited.trace.filter(issue => issue.cycle <= refused.cycle)
