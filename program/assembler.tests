@@ -48,6 +48,10 @@ test "a mistake is reported with its line" {
   expect complaint("jump tip") == "line 2: the label 'tip' isn't defined"
 }
 
+test "assembly is case-sensitive" {
+  expect verdict("HALT") == "line 1: there's no instruction called 'HALT'"
+}
+
 test "a mistake's line number counts the lines that have no instruction" {
   expect assemble("; a comment\n\ntop:\n{each("wait", "top:")}") fails InvalidLine { line: 4, .. }
 }
@@ -57,6 +61,13 @@ test "the earliest mistake is reported, and a line's label comes before its inst
   expect verdict("bogus\na: halt\na: halt") == "line 1: there's no instruction called 'bogus'"
   expect verdict("jump c\na: halt\na: halt\nb: halt") == "line 1: the label 'c' isn't defined"
   expect verdict("a: halt\na: bogus") == "line 2: the label 'a' is already defined"
+}
+
+test "of a subtraction and a repeated label, the earlier is reported" {
+  expect verdict("jump b\na: emit r1 - 1\na: halt\nb: halt")
+    == "line 2: 'r1 - 1' subtracts, but an operand can only add a number to a register"
+  expect verdict("jump b\na: halt\na: emit r1 - 1\nb: halt")
+    == "line 3: the label 'a' is already defined"
 }
 
 test "using a label is no mistake if any line has it, even one that's refused" {

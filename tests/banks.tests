@@ -1,6 +1,6 @@
 // How a region's latency and its banks delay threads, and what the report says of them.
 
-import barrel { Config, Region, Report, Waiter }
+import barrel { BadAddress, Config, Region, Report, Waiter }
 import ./helpers { finished, traced, unfinished }
 
 const dram = Region { start: 10, words: 64, latency: 20, banks: 4, stripe: 2, busy_time: 10 }
@@ -79,6 +79,15 @@ test "a produce's access comes before that of the consume that it serves" {
   expect delays(run.report) == [(0, 0), (5, 10)]
 }
 
+test "with no busy time a served access starts at once, and a report lists banks with no words" {
+  source = "spawn b\nmove r1, 7\nproduce r1, [0]\nhalt\nb: consume r2, [0]\nemit r2\nhalt"
+  region = Region { start: 0, words: 1, latency: 20, banks: 3, busy_time: 0 }
+  run = traced(source, config: Config { regions: [region] })
+  expect run.issue_cycles(0) == [0, 5, 9, 30] and run.issue_cycles(1) == [4, 29, 33]
+  expect run.report.results() == [7] and run.report.cycles == 34
+  expect banks(run.report) == [(2, 0, 0), unused, unused]
+}
+
 test "a consume's access comes before that of the produce that it serves" {
   run = traced("spawn b\nconsume r2, [10]\nhalt\nb: produce r0, [10]\nhalt", [0; 11], with_dram)
   expect run.issue_cycles(0) == [0, 5, 25] and run.issue_cycles(1) == [4, 35]
@@ -112,6 +121,16 @@ test "a run that's out of cycles counts only those that it had" {
   expect delays(stop.report) == [(0, 5), (0, 0)]
   expect stop.report.regions[0].banks.map(bank => stop.report.bank_utilization(bank))
     == [0.6, 0.0, 0.0, 0.0]
+}
+
+test "a run that stops at a bad address counts only the part of a stall that it had" {
+  source = "spawn b\nload r1, [0]\nhalt\nb: store r0, [0]\nemit 1\nload r1, [65536]\nhalt"
+  region = Region { start: 0, words: 1, latency: 2, busy_time: 50 }
+  stop = unfinished(source, config: Config { regions: [region] })
+  expect stop.cause == :bad_address(BadAddress { slot: 1, pc: 5, address: 65_536 })
+  expect stop.report.cycles == 11 and stop.report.results() == [1]
+  expect stop.report.slots[0].stalled == 6
+  expect banks(stop.report) == [(2, 7, 6)]
 }
 
 test "a run of no cycles lists its banks, and has used none of them" {

@@ -66,6 +66,18 @@ test "an address outside memory stops the run, and keeps its results" {
     == "stopped after 3 cycles: instruction 1 in slot 0 used address 8, but memory_words is 8"
 }
 
+test "a machine may have no memory" {
+  report = finished("emit 7\nhalt", config: Config { memory_words: 0 })
+  expect report.results() == [7] and report.cycles == 5
+  expect report.memory.is_empty()
+}
+
+test "a bad address in the last cycle allowed is reported as a bad address" {
+  stop = unfinished("load r1, [0]\nhalt", config: Config { memory_words: 0, max_cycles: 1 })
+  expect stop.cause == :bad_address(BadAddress { slot: 0, pc: 0, address: 0 })
+  expect stop.report.cycles == 1
+}
+
 test "a run may take exactly max_cycles" {
   expect finished("emit 1\nhalt", config: Config { ..small, max_cycles: 3 }).cycles == 3
   limit = each(0, 1, 2)
@@ -113,4 +125,9 @@ test "the longest latencies are timed exactly" {
 test "a program that mixes CR LF with LF runs whole" {
   report = finished("emit 1 ; c\r\nemit 2\nhalt", config: Config {})
   expect report.results() == [1, 2] and report.cycles == 9
+}
+
+test "a label may be named like a register or an instruction" {
+  report = finished("jump r1\nhalt: halt\nr1: emit 5\njump halt", config: Config {})
+  expect report.results() == [5] and report.cycles == 13
 }
