@@ -466,7 +466,7 @@ fn Core.start_child(edit self, parent: Slot, child: Slot, entry: u32) {
   @threads[child].registers = @threads[parent].registers
   @threads[child].pc = entry
   @threads[child].usage.threads += 1
-  @scheduler.launch(child, @config.pipeline_latency, is_first: true)
+  @scheduler.launch(child, @config.pipeline_latency, is_new: true)
   @scheduler.launch(parent, @config.pipeline_latency)
 }
 

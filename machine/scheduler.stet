@@ -59,8 +59,7 @@ pub type Scheduler {
   claim every slot in 0..slot_count {
     if @ready.has(slot) {
       since = @next_turns[slot].ready_since
-      is_busy(@timeline, since, @timeline.size - 1)
-        and is_fair(@timeline, since, @timeline.size, @express_slot)
+      is_busy(@timeline, since, @now()) and is_fair(@timeline, since, @now() + 1, @express_slot)
     }
   }
 
@@ -81,14 +80,14 @@ pub type Scheduler {
 
   // A thread is ready from the very cycle in which its instruction completes.
   claim every slot in 0..slot_count {
-    left = @next_turns[slot].ready_since - (@timeline.size - 1)
+    left = @next_turns[slot].ready_since - @now()
     @ready.has(slot) == (@active.has(slot) and left <= 0) and left < @wheel.size
   }
 
   // Until then, it's in the wheel's entry for that cycle, and in no other.
   claim every at, entry in @wheel {
     every slot in 0..slot_count {
-      left = @next_turns[slot].ready_since - (@timeline.size - 1)
+      left = @next_turns[slot].ready_since - @now()
       entry.has(slot)
         == (@active.has(slot)
           and left > 0
@@ -125,7 +124,7 @@ pub fn Scheduler.new(longest: Delay, express_slot: Slot? = none) -> Scheduler {
     hand: 0,
     active: ready,
     next_turns: proof_only(
-      range_list(0, slot_count).map(slot => Turn { slot, ready_since: 0, is_first: true })
+      range_list(0, slot_count).map(slot => Turn { slot, ready_since: 0, is_new: true })
     ),
     timeline: proof_only([none]),
   }
@@ -138,7 +137,8 @@ pub fn Scheduler.has_work(self) -> Bool {
   not @active.is_empty()
 }
 
-pub spec fn Scheduler.longest_latency(self) -> Int { @wheel.size - 1 }
+// The longest that the wheel can keep an instruction in flight.
+pub spec fn Scheduler.longest_delay(self) -> Int { @wheel.size - 1 }
 
 // Whether a thread is ready or has an instruction in flight.
 pub spec fn Scheduler.is_active(self, slot: Slot) -> Bool { @active.has(slot) }
@@ -150,9 +150,10 @@ pub spec fn Scheduler.ready_at(self, slot: Slot) -> Int? {
 
 // Whether a slot has a thread that hasn't issued yet.
 pub spec fn Scheduler.is_new(self, slot: Slot) -> Bool {
-  @active.has(slot) and @next_turns[slot].is_first
+  @active.has(slot) and @next_turns[slot].is_new
 }
 
+// The current cycle.
 pub spec fn Scheduler.now(self) -> Int { @timeline.size - 1 }
 
 // Takes the thread that issues in this cycle out of the ready set.
@@ -213,6 +214,7 @@ internal fn Scheduler.pick(edit self) -> Slot? {
     turn_count(@timeline, slot) == turn_count(old @timeline, slot) + Int(result == slot)
   }
 
+  spec now = @now()
   picked = try @next_ready()
   @ready.remove(picked)
   if picked == @express_slot {
@@ -225,7 +227,7 @@ internal fn Scheduler.pick(edit self) -> Slot? {
   }
 
   @active.remove(picked)
-  @timeline = proof_only(@timeline.with_item_at(@timeline.size - 1, @next_turns[picked]))
+  @timeline = proof_only(@timeline.with_item_at(now, @next_turns[picked]))
   picked
 }
 
@@ -240,15 +242,15 @@ fn Scheduler.next_ready(self) -> Slot? {
 }
 
 // Puts a thread's instruction in flight. The thread is ready again after that many ticks. With
-// is_first, it's a new thread, which has overtaken nobody.
-internal fn Scheduler.launch(edit self, slot: Slot, delay: Delay, is_first: Bool = false) {
+// is_new, the thread has just been spawned, and what's in flight is its start.
+internal fn Scheduler.launch(edit self, slot: Slot, delay: Delay, is_new: Bool = false) {
   require delay < @wheel.size
   proved require not @is_active(slot)
   claim never allocates
   claim @ready == old @ready and @scan_start == old @scan_start and @timeline == old @timeline
   claim @wheel.size == old @wheel.size and @express_slot == old @express_slot
   claim every other in 0..slot_count {
-    @is_new(other) == if other == slot { is_first } else { (old self).is_new(other) }
+    @is_new(other) == if other == slot { is_new } else { (old self).is_new(other) }
   }
 
   claim every other in 0..slot_count {
@@ -266,10 +268,10 @@ internal fn Scheduler.launch(edit self, slot: Slot, delay: Delay, is_first: Bool
     }
   }
 
+  spec turn = Turn { slot, ready_since: @now() + delay, is_new }
   @wheel[@entry_after(delay)].add(slot)
   @active.add(slot)
-  if is_first and slot == @express_slot { @overtaken = SlotSet.empty() }
-  spec turn = Turn { slot, ready_since: @timeline.size - 1 + delay, is_first }
+  if is_new and slot == @express_slot { @overtaken = SlotSet.empty() }
   @next_turns = proof_only(@next_turns.with_item_at(slot, turn))
 }
 

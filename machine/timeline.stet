@@ -4,9 +4,9 @@
 
 import ./slots { Slot }
 
-// An issue, by a thread whose previous instruction completed in the cycle ready_since. For a
-// thread's first turn, that's the spawn that started it.
-pub spec data Turn { slot: Slot, ready_since: Int, is_first: Bool }
+// An issue, by a thread whose previous instruction completed in the cycle ready_since. If the
+// thread is new, this is its first turn, and that instruction is the spawn that started it.
+pub spec data Turn { slot: Slot, ready_since: Int, is_new: Bool }
 
 // Whether a thread's instructions so far all issued early enough to be complete by that cycle.
 pub spec fn is_clear_by(timeline: [Turn?], slot: Slot, cycle: Int) -> Bool {
@@ -40,7 +40,7 @@ pub spec fn is_fair(timeline: [Turn?], from: Int, to: Int, express_slot: Slot?) 
   every cycle, entry in timeline {
     every earlier in 0..cycle {
       if from <= earlier and cycle < to and entry is some(turn) {
-        timeline[earlier]?.slot != turn.slot or (turn.slot == express_slot and turn.is_first)
+        timeline[earlier]?.slot != turn.slot or (turn.slot == express_slot and turn.is_new)
       }
     }
   }
