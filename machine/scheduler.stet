@@ -78,7 +78,8 @@ pub type Scheduler {
   // The express thread has overtaken just the threads that have been ready since it issued.
   claim every slot in 0..slot_count { @overtaken.has(slot) == @is_overtaken(slot) }
 
-  // A thread is ready from the very cycle in which its instruction completes.
+  // A thread is ready from the very cycle in which its instruction completes. This claim and the
+  // next tie ready and wheel to next_turns, so a method only has to say what it does to that.
   claim every slot in 0..slot_count {
     left = @next_turns[slot].ready_since - @now()
     @ready.has(slot) == (@active.has(slot) and left <= 0) and left < @wheel.size
@@ -92,21 +93,6 @@ pub type Scheduler {
         == (@active.has(slot)
           and left > 0
           and (@hand + left == at or @hand + left == at + @wheel.size))
-    }
-  }
-
-  claim every slot in 0..slot_count {
-    if @ready.has(slot) { @active.has(slot) }
-  }
-
-  // A thread with an instruction in flight isn't ready, and has no other in flight.
-  claim every at, entry in @wheel {
-    every slot in 0..slot_count {
-      if entry.has(slot) {
-        @active.has(slot)
-          and not @ready.has(slot)
-          and every other in 0..@wheel.size { other == at or not @wheel[other].has(slot) }
-      }
     }
   }
 
@@ -261,13 +247,6 @@ internal fn Scheduler.launch(edit self, slot: Slot, delay: Delay, is_new: Bool =
     @active.has(other) == (other == slot or (old @active).has(other))
   }
 
-  claim every cycles in 0..@wheel.size {
-    every other in 0..slot_count {
-      @is_due(other, cycles)
-        == if other == slot { cycles == delay } else { (old self).is_due(other, cycles) }
-    }
-  }
-
   spec turn = Turn { slot, ready_since: @now() + delay, is_new }
   @wheel[@entry_after(delay)].add(slot)
   @active.add(slot)
@@ -281,10 +260,10 @@ internal fn Scheduler.tick(edit self) {
   claim never allocates
   claim @timeline == old @timeline + [none] and @next_turns == old @next_turns
   claim every slot in 0..slot_count {
-    @ready.has(slot) == ((old @ready).has(slot) or (old self).is_due(slot, 1))
+    @ready.has(slot) == ((old @ready).has(slot) or (old self).ready_at(slot) == @now())
   }
 
-  claim @is_later_by(1, old self)
+  claim @wheel.size == old @wheel.size
   claim @active == old @active and @scan_start == old @scan_start
   claim every slot in 0..slot_count {
     turn_count(@timeline, slot) == turn_count(old @timeline, slot)
@@ -302,10 +281,10 @@ internal fn Scheduler.skip_quiet_cycles(edit self, limit: Int) -> Size {
   proved require @has_nobody_ready()
   claim never allocates
   claim @timeline == old @timeline + unused(result)
-  claim result <= limit and @is_later_by(result, old self)
+  claim result <= limit
   claim identical(self, Scheduler { ..old self, hand: @hand, timeline: @timeline })
-  claim every cycles in 1..=result {
-    every slot in 0..slot_count { not (old self).is_due(slot, cycles) }
+  claim every slot in 0..slot_count {
+    if @ready_at(slot) is some(cycle) { cycle > @now() }
   }
 
   claim every slot in 0..slot_count {
@@ -337,15 +316,4 @@ spec fn Scheduler.is_overtaken(self, slot: Slot) -> Bool {
     and @express_slot is some(express)
     and not @is_new(express)
     and has_issued_since(@timeline, express, @next_turns[slot].ready_since)
-}
-
-// Whether a thread has an instruction that completes after that many ticks.
-spec fn Scheduler.is_due(self, slot: Slot, cycles: Size) -> Bool {
-  @wheel[(@hand + cycles) % @wheel.size].has(slot)
-}
-
-spec fn Scheduler.is_later_by(self, ticks: Size, before: Scheduler) -> Bool {
-  every cycles in 1..@wheel.size - ticks {
-    every slot in 0..slot_count { @is_due(slot, cycles) == before.is_due(slot, cycles + ticks) }
-  }
 }
