@@ -154,7 +154,7 @@ spec fn Config.is_timed_within(self, delay: Int) -> Bool {
 
 spec fn Core.fits_config(self) -> Bool {
   @config.is_timed_within(@scheduler.longest_delay())
-    and @scheduler.express_slot == @config.express_slot
+    and @scheduler.lane.slot == @config.express_slot
     and @banks.regions == @config.regions
     and @memory.size() == @config.memory_words
     and @config.allows_outputs(@outputs.size)

@@ -4,6 +4,7 @@
 // launch when it's served, so waiting costs nothing. One that's stalled at a bank is in flight.
 
 import ./bank { max_stall }
+import ./lane { Lane }
 import ./slots { Slot, SlotSet, distance, slot_count }
 import ./timeline {
   Turn, has_issued_since, has_no_overlap, is_busy, is_clear_by, is_fair, turn_count, unused,
@@ -23,11 +24,7 @@ pub type Scheduler {
   ready: SlotSet,
   // The scan starts just past the last thread that it found, so every ready thread gets a turn.
   scan_start: Slot,
-  // The scan leaves this slot out, and its thread issues ahead of the others.
-  pub readonly express_slot: Slot?,
-  // The threads that the express thread went ahead of, and that haven't issued since. It's held
-  // back until they have, so that it never issues twice while another thread is ready.
-  overtaken: SlotSet,
+  pub readonly lane: Lane,
   // A timing wheel. Each entry has the threads whose instructions complete in one coming cycle.
   wheel: List<SlotSet>,
   // The wheel's entry for the current cycle.
@@ -51,7 +48,7 @@ pub type Scheduler {
   claim every cycle, entry in @timeline {
     if entry is some(turn) {
       is_busy(@timeline, turn.ready_since, cycle)
-        and is_fair(@timeline, turn.ready_since, cycle, @express_slot)
+        and is_fair(@timeline, turn.ready_since, cycle, @lane.slot)
     }
   }
 
@@ -59,7 +56,7 @@ pub type Scheduler {
   claim every slot in 0..slot_count {
     if @ready.has(slot) {
       since = @next_turns[slot].ready_since
-      is_busy(@timeline, since, @now()) and is_fair(@timeline, since, @now() + 1, @express_slot)
+      is_busy(@timeline, since, @now()) and is_fair(@timeline, since, @now() + 1, @lane.slot)
     }
   }
 
@@ -69,14 +66,14 @@ pub type Scheduler {
     every cycle, entry in @timeline {
       if @ready.has(slot) and cycle >= @next_turns[slot].ready_since and entry is some(turn) {
         distance(@scan_start, slot) < distance(@scan_start, turn.slot)
-          or slot == @express_slot
-          or turn.slot == @express_slot
+          or slot == @lane.slot
+          or turn.slot == @lane.slot
       }
     }
   }
 
   // The express thread has overtaken just the threads that have been ready since it issued.
-  claim every slot in 0..slot_count { @overtaken.has(slot) == @is_overtaken(slot) }
+  claim every slot in 0..slot_count { @lane.overtaken.has(slot) == @is_overtaken(slot) }
 
   // A thread is ready from the very cycle in which its instruction completes. This claim and the
   // next tie ready and wheel to next_turns, so a method only has to say what it does to that.
@@ -104,8 +101,7 @@ pub fn Scheduler.new(longest: Delay, express_slot: Slot? = none) -> Scheduler {
   Scheduler {
     ready,
     scan_start: 0,
-    express_slot,
-    overtaken: SlotSet.empty(),
+    lane: Lane.new(express_slot),
     wheel,
     hand: 0,
     active: ready,
@@ -165,9 +161,9 @@ internal fn Scheduler.pick(edit self) -> Slot? {
   }
 
   // Every thread that the scan leaves is now nearer to its turn, and ahead of the one that issued.
-  claim if result is some(picked) and picked != @express_slot {
+  claim if result is some(picked) and picked != @lane.slot {
     every slot in 0..slot_count {
-      if @ready.has(slot) and slot != @express_slot {
+      if @ready.has(slot) and slot != @lane.slot {
         distance(@scan_start, slot) < distance(old @scan_start, slot)
           and distance(@scan_start, slot) < distance(@scan_start, picked)
       }
@@ -179,10 +175,10 @@ internal fn Scheduler.pick(edit self) -> Slot? {
   }
 
   claim @wheel == old @wheel and @hand == old @hand and @next_turns == old @next_turns
-  claim @express_slot == old @express_slot
+  claim @lane.slot == old @lane.slot
 
   // The express thread issues whenever it's ready, unless it would overtake a thread twice.
-  claim if @express_slot is some(express) {
+  claim if @lane.slot is some(express) {
     (result == express)
       == ((old @ready).has(express)
         and every slot in 0..slot_count { not (old self).is_overtaken(slot) })
@@ -190,7 +186,7 @@ internal fn Scheduler.pick(edit self) -> Slot? {
 
   // Only the issue of another slot moves the scan.
   claim @scan_start
-    == if result is some(picked) and picked != @express_slot {
+    == if result is some(picked) and picked != @lane.slot {
       (picked + 1) % slot_count
     } else {
       old @scan_start
@@ -201,30 +197,17 @@ internal fn Scheduler.pick(edit self) -> Slot? {
   }
 
   spec now = @now()
-  picked = try @next_ready()
-  @ready.remove(picked)
-  if picked == @express_slot {
-    @overtaken = @ready
-  } else {
-    @scan_start = (picked + 1) % slot_count
-
-    // This test only saves time, in a run with no express slot.
-    if @express_slot is not none { @overtaken.remove(picked) }
+  picked = @lane.go_first(@ready) else {
+    scanned = try @lane.others_in(@ready).first_from(@scan_start)
+    @scan_start = (scanned + 1) % slot_count
+    @lane.record_issue(scanned)
+    scanned
   }
 
+  @ready.remove(picked)
   @active.remove(picked)
   @timeline = proof_only(@timeline.with_item_at(now, @next_turns[picked]))
   picked
-}
-
-fn Scheduler.next_ready(self) -> Slot? {
-  var scanned = @ready
-  if @express_slot is some(express) and @ready.has(express) {
-    if @overtaken.is_empty() { return express }
-    scanned.remove(express)
-  }
-
-  scanned.first_from(@scan_start)
 }
 
 // Puts a thread's instruction in flight. The thread is ready again after that many ticks. With
@@ -234,7 +217,7 @@ internal fn Scheduler.launch(edit self, slot: Slot, delay: Delay, is_new: Bool =
   proved require not @is_active(slot)
   claim never allocates
   claim @ready == old @ready and @scan_start == old @scan_start and @timeline == old @timeline
-  claim @wheel.size == old @wheel.size and @express_slot == old @express_slot
+  claim @wheel.size == old @wheel.size and @lane.slot == old @lane.slot
   claim every other in 0..slot_count {
     @is_new(other) == if other == slot { is_new } else { (old self).is_new(other) }
   }
@@ -250,7 +233,7 @@ internal fn Scheduler.launch(edit self, slot: Slot, delay: Delay, is_new: Bool =
   spec turn = Turn { slot, ready_since: @now() + delay, is_new }
   @wheel[@entry_after(delay)].add(slot)
   @active.add(slot)
-  if is_new and slot == @express_slot { @overtaken = SlotSet.empty() }
+  if is_new { @lane.record_new_thread(slot) }
   @next_turns = proof_only(@next_turns.with_item_at(slot, turn))
 }
 
@@ -313,7 +296,7 @@ pub spec fn Scheduler.has_nobody_ready(self) -> Bool {
 // Whether a thread is ready, and the one that's now in the express slot has issued in the meantime.
 spec fn Scheduler.is_overtaken(self, slot: Slot) -> Bool {
   @ready.has(slot)
-    and @express_slot is some(express)
+    and @lane.slot is some(express)
     and not @is_new(express)
     and has_issued_since(@timeline, express, @next_turns[slot].ready_since)
 }
