@@ -5,6 +5,7 @@
 pub module
 
 import ./machine/bank
+import ./machine/config as settings
 import ./machine/core
 import ./machine/memory
 import ./machine/region
@@ -14,10 +15,10 @@ import ./machine/slots
 import ./program/assembler
 import ./program/format
 
-pub type Config = core.Config
+pub type Config = settings.Config
 pub type Latency = scheduler.Latency
-pub type SlotCount = core.SlotCount
-pub type WordCount = core.WordCount
+pub type SlotCount = settings.SlotCount
+pub type WordCount = settings.WordCount
 pub type Region = region.Region
 pub type BankCount = region.BankCount
 pub type Stripe = region.Stripe
@@ -69,8 +70,8 @@ pub fn run(program: [u8], input: [u32] = [], config: Config = Config {}) -> Repo
   }
 
   claim before core.run(_, _, _, _) { region.all_fit(config.regions, config.memory_words) }
-  claim if succeeds { config.allows(result) }
-  claim if fails Unfinished(stop) { config.allows(stop.report) and config.explains(stop) }
+  claim if succeeds { config.allows_report(result) }
+  claim if fails Unfinished(stop) { config.allows_report(stop.report) and config.explains(stop) }
 
   // The core is given just what the caller gave, and the caller gets just what the core gave back.
   claim before core.run(decoded, words, machine, _) {

@@ -9,58 +9,18 @@
 // The claims here use terms that this module's parts define. Those have no code that runs.
 
 import ../program/format { Instruction, Opcode, Program, Register, is_runnable, register_count }
-import ./banks { Banks, lists_regions, longest_delay, region_at }
+import ./banks { Banks, lists_regions, region_at }
+import ./config { Config, longest_run }
 import ./memory { Memory }
 import ./queue { Links, Queue }
-import ./region { Region }
 import ./report {
   BadAddress, Cause, Issue, Need, Output, Report, SlotUsage, TooManyOutputs, Unfinished, Waiter,
 }
-import ./scheduler { Delay, Latency, Scheduler }
+import ./scheduler { Scheduler }
 import ./slots { Slot, SlotSet, slot_count }
 import ./timeline { turn_count }
 
 part effects, endings, invariants
-
-pub type SlotCount = Int where 1 <= it <= slot_count
-
-// An address has 32 bits.
-pub type WordCount = Int where 0 <= it <= 1 << 32
-
-pub data Config {
-  // How many threads the core can hold at once.
-  thread_slots: SlotCount = slot_count,
-  // The latency of every instruction that doesn't use memory.
-  pipeline_latency: Latency = 4,
-  // The latency of load, store, consume and produce, for a word in no region. For one that waits,
-  // it starts when it's served.
-  memory_latency: Latency = 100,
-  memory_words: WordCount = 1 << 16,
-  // With none, a program that never ends runs forever.
-  max_cycles: Size? = none,
-  // The most values that a run may emit, counting all its threads. With none, a program that emits
-  // forever can fill the host's memory.
-  max_outputs: Size? = 10_000_000,
-  // The parts of memory that have a timing of their own, in any order.
-  regions: List<Region> = [],
-  // The thread in this slot issues ahead of the others that are ready, though never twice while one
-  // of them waits for its turn.
-  express_slot: Slot? = none,
-}
-
-// The longest that an instruction can be in flight.
-fn Config.longest_delay(self) -> Delay {
-  claim @is_timed_within(result)
-
-  var longest: Delay = max(@pipeline_latency, @memory_latency)
-  for region in @regions { longest = max(longest, longest_delay(region)) }
-
-  longest
-}
-
-// The limit when there's no max_cycles, which would take centuries to reach. It leaves room for
-// slot 0's count of threads, which starts at 1.
-const longest_run = Int.max_value() - 1
 
 // A SlotUsage without stalled, which the banks count. That keeps a Thread to 128 bytes, so that the
 // main loop can find one with a shift.
@@ -98,8 +58,8 @@ pub fn run(take program: Program, input: [u32], config: Config, on_issue: fn(Iss
     fails Unfinished {
   require input.size <= config.memory_words
   claim never panics
-  claim if succeeds { config.allows(result) }
-  claim if fails stop { config.allows(stop.report) and config.explains(stop) }
+  claim if succeeds { config.allows_report(result) }
+  claim if fails stop { config.allows_report(stop.report) and config.explains(stop) }
 
   // The core runs once, from the start, and the caller is told how that ended.
   claim before Core.run_cycles(started, _) { started.is_at_start(program.code, input, config) }

@@ -2,38 +2,6 @@
 
 part of core
 
-spec fn Config.cycle_limit(self) -> Int { @max_cycles else longest_run }
-
-spec fn Config.allows_outputs(self, count: Int) -> Bool {
-  if @max_outputs is some(limit) { count <= limit } else { true }
-}
-
-// Whether a report is of a machine of this size, and of a run within its limits. A setting bounds
-// each of its lists.
-pub spec fn Config.allows(self, report: Report) -> Bool {
-  report.cycles <= @cycle_limit()
-    and @allows_outputs(report.outputs.size)
-    and report.memory.size == @memory_words
-    and report.slots.size == @thread_slots
-    and lists_regions(report.regions, @regions)
-}
-
-// Whether the report of an unfinished run bears out its cause.
-pub spec fn Config.explains(self, stop: Unfinished) -> Bool {
-  match stop.cause {
-    :out_of_cycles => stop.report.cycles == @cycle_limit()
-    :bad_address(bad) => bad.address >= @memory_words
-    :too_many_outputs(_) => stop.report.outputs.size == @max_outputs
-    :deadlock(waiters) => not waiters.is_empty() and every waiter in waiters {
-      match waiter.need {
-        :full_word(address) => stop.report.memory.get(address) is some(word) and not word.is_full
-        :empty_word(address) => stop.report.memory.get(address) is some(word) and word.is_full
-        :free_slot => true  // A report doesn't show which slots are free, but is_stuck covers it.
-      }
-    }
-  }
-}
-
 // Whether this thread really is waiting, for something that it can't have.
 spec fn Core.is_stuck(self, waiter: Waiter) -> Bool {
   @threads[waiter.slot].waiting == waiter and match waiter.need {

@@ -147,11 +147,6 @@ spec fn Core.can_access(self, slot: Slot) -> Bool {
     and @banks.accesses.size < 1 << 64
 }
 
-spec fn Config.is_timed_within(self, delay: Int) -> Bool {
-  delay >= max(@pipeline_latency, @memory_latency)
-    and every region in @regions { delay >= longest_delay(region) }
-}
-
 spec fn Core.fits_config(self) -> Bool {
   @config.is_timed_within(@scheduler.longest_delay())
     and @scheduler.lane.slot == @config.express_slot
