@@ -33,6 +33,9 @@ type Thread {
   waiting: Waiter? = none,
 }
 
+// The number of the instruction that's being executed. pc moves past it as soon as it issues.
+fn Thread.executing_pc(self) -> Int { @pc - 1 }
+
 // r0 always holds 0. Undoing a write to it is cheaper than testing for one.
 fn Thread.set(edit self, register: Register, value: u32) {
   @registers[register] = value
@@ -212,7 +215,7 @@ fn Core.issue(edit self, slot: Slot) fails Cause {
     }
 
   claim uses_memory(instruction.opcode) or identical(@memory, old @memory)
-  claim @keeps_rules(
+  claim @follows_rules(
     old self,
     slot,
     instruction.opcode,
@@ -253,10 +256,10 @@ fn Core.issue(edit self, slot: Slot) fails Cause {
     :branch_less => if left < right { thread.pc = immediate }
     :branch_at_least => if left >= right { thread.pc = immediate }
     :emit => @emit(slot, value)
-    :load => return @load(slot, @checked(slot, address), d)
-    :store => return @store(slot, @checked(slot, address), right)
-    :consume => return @consume(slot, @checked(slot, address), d)
-    :produce => return @produce(slot, @checked(slot, address), right)
+    :load => return @load(slot, @address_in_memory(slot, address), d)
+    :store => return @store(slot, @address_in_memory(slot, address), right)
+    :consume => return @consume(slot, @address_in_memory(slot, address), d)
+    :produce => return @produce(slot, @address_in_memory(slot, address), right)
     :spawn => return @spawn(slot, immediate)
     :halt => return @halt(slot)
   }
@@ -264,9 +267,10 @@ fn Core.issue(edit self, slot: Slot) fails Cause {
   @scheduler.launch(slot, @config.pipeline_latency)
 }
 
-fn Core.checked(self, slot: Slot, address: u32) -> u32 fails Cause {
+// Returns the address if memory has a word there, and otherwise stops the run.
+fn Core.address_in_memory(self, slot: Slot, address: u32) -> u32 fails Cause {
   if address >= @memory.size() {
-    fail :bad_address(BadAddress { slot, pc: @threads[slot].pc - 1, address })
+    fail :bad_address(BadAddress { slot, pc: @threads[slot].executing_pc(), address })
   }
 
   address
@@ -274,7 +278,7 @@ fn Core.checked(self, slot: Slot, address: u32) -> u32 fails Cause {
 
 fn Core.emit(edit self, slot: Slot, value: u32) fails Cause {
   if @outputs.size == @config.max_outputs {
-    fail :too_many_outputs(TooManyOutputs { slot, pc: @threads[slot].pc - 1 })
+    fail :too_many_outputs(TooManyOutputs { slot, pc: @threads[slot].executing_pc() })
   }
 
   @outputs.push(Output { cycle: @cycle, slot, value })
@@ -282,11 +286,11 @@ fn Core.emit(edit self, slot: Slot, value: u32) fails Cause {
 
 inline fn Core.load(edit self, slot: Slot, address: u32, destination: Register) {
   proved require @is_executing(slot, :load), address < @memory.size()
-  proved require destination == @code[@threads[slot].pc - 1].d
+  proved require destination == @executing(slot)?.d
   claim never panics
   claim never allocates
   claim @has_executed(old self)
-  claim @keeps_rules(old self, slot, :load, address)
+  claim @follows_rules(old self, slot, :load, address)
   claim @has_loaded(old self, address, slot, destination)
 
   @deliver(slot, address, destination, @memory.word(address).value)
@@ -297,7 +301,7 @@ inline fn Core.store(edit self, slot: Slot, address: u32, value: u32) {
   claim never panics
   claim never allocates
   claim @has_executed(old self)
-  claim @keeps_rules(old self, slot, :store, address)
+  claim @follows_rules(old self, slot, :store, address)
   claim @has_stored(old self, address, value)
 
   @memory.store(address, value)
@@ -306,11 +310,11 @@ inline fn Core.store(edit self, slot: Slot, address: u32, value: u32) {
 
 fn Core.consume(edit self, slot: Slot, address: u32, destination: Register) {
   proved require @is_executing(slot, :consume), address < @memory.size()
-  proved require destination == @code[@threads[slot].pc - 1].d
+  proved require destination == @executing(slot)?.d
   claim never panics
   claim never allocates
   claim @has_executed(old self)
-  claim @keeps_rules(old self, slot, :consume, address)
+  claim @follows_rules(old self, slot, :consume, address)
   claim @has_consumed(old self, address, slot)
 
   match @memory.consume(address, slot) {
@@ -330,7 +334,7 @@ fn Core.produce(edit self, slot: Slot, address: u32, value: u32) {
   claim never panics
   claim never allocates
   claim @has_executed(old self)
-  claim @keeps_rules(old self, slot, :produce, address)
+  claim @follows_rules(old self, slot, :produce, address)
   claim @has_produced(old self, address, value)
 
   match @memory.produce(address, slot, value) {
@@ -378,7 +382,7 @@ fn Core.spawn(edit self, parent: Slot, entry: u32) {
   claim never panics
   claim never allocates
   claim @has_executed(old self)
-  claim @keeps_rules(old self, parent, :spawn, none)
+  claim @follows_rules(old self, parent, :spawn, none)
   claim @has_spawned(old self, parent, entry)
   claim identical(@memory, old @memory)
 
@@ -402,7 +406,7 @@ fn Core.halt(edit self, slot: Slot) {
   claim never panics
   claim never allocates
   claim @has_executed(old self)
-  claim @keeps_rules(old self, slot, :halt, none)
+  claim @follows_rules(old self, slot, :halt, none)
   claim @has_halted(old self, slot)
   claim identical(@memory, old @memory)
 
@@ -414,7 +418,7 @@ fn Core.halt(edit self, slot: Slot) {
   prove @spawners_agree()
   prove @word_queues_agree()
   prove @queues_are_ordered()
-  prove @keeps_order(old self)
+  prove @serves_in_order(old self)
   prove @stays_in_code(none)
 }
 
@@ -432,7 +436,7 @@ fn Core.start_child(edit self, parent: Slot, child: Slot, entry: u32) {
 
 fn Core.begin_wait(edit self, slot: Slot, need: Need) {
   edit thread = @threads[slot]
-  thread.waiting = Waiter { slot, pc: thread.pc - 1, since: @cycle, need }
+  thread.waiting = Waiter { slot, pc: thread.executing_pc(), since: @cycle, need }
 }
 
 // Returns the number of the instruction that the thread was waiting in.

@@ -4,18 +4,18 @@
 part of core
 
 // The word is the one that the instruction uses, if it's a memory instruction.
-spec fn Core.keeps_rules(self, before: Core, issuer: Slot, opcode: Opcode, word: u32?) -> Bool {
-  @keeps_time(before, word)
-    and @keeps_banks(before, issuer, word)
-    and @keeps_threads(before, issuer, opcode)
+spec fn Core.follows_rules(self, before: Core, issuer: Slot, opcode: Opcode, word: u32?) -> Bool {
+  @readies_on_time(before, word)
+    and @adds_its_accesses(before, issuer, word)
+    and @takes_and_frees_slots(before, issuer, opcode)
     and @marks_new_threads(before, issuer, opcode)
-    and @keeps_others(before, issuer, opcode)
-    and @keeps_order(before)
+    and @moves_no_other_thread(before, issuer, opcode)
+    and @serves_in_order(before)
 }
 
 // The scheduler's rules say how a ready thread is treated, and this says when a thread is ready.
 // Nothing disturbs it in the meantime.
-spec fn Core.keeps_time(self, before: Core, word: u32?) -> Bool {
+spec fn Core.readies_on_time(self, before: Core, word: u32?) -> Bool {
   every slot in 0..slot_count {
     if before.scheduler.is_active(slot) {
       @scheduler.ready_at(slot) == before.scheduler.ready_at(slot)
@@ -36,7 +36,7 @@ spec fn Core.completion(self, slot: Slot, word: u32?) -> Int {
 
 // An instruction that takes effect in a region makes one access, in this cycle, and then so does
 // any waiter that it serves. One that waits makes none, and nothing else reaches a bank.
-spec fn Core.keeps_banks(self, before: Core, issuer: Slot, word: u32?) -> Bool {
+spec fn Core.adds_its_accesses(self, before: Core, issuer: Slot, word: u32?) -> Bool {
   if word is some(address)
       and address < before.memory.size()
       and region_at(@config.regions, address) is not none
@@ -53,12 +53,12 @@ spec fn Core.keeps_banks(self, before: Core, issuer: Slot, word: u32?) -> Bool {
 }
 
 // Only a halt ends a thread or serves a waiting spawn, and only a spawn takes a free slot.
-spec fn Core.keeps_threads(self, before: Core, issuer: Slot, opcode: Opcode) -> Bool {
-  keeps_spawners = every slot in 0..slot_count {
+spec fn Core.takes_and_frees_slots(self, before: Core, issuer: Slot, opcode: Opcode) -> Bool {
+  serves_no_spawner = every slot in 0..slot_count {
     if before.need(slot) is some(:free_slot) { @need(slot) is some(:free_slot) }
   }
 
-  (keeps_spawners or opcode == :halt) and every slot in 0..slot_count {
+  (serves_no_spawner or opcode == :halt) and every slot in 0..slot_count {
     if @free_slots.has(slot) != before.free_slots.has(slot) {
       if @free_slots.has(slot) { opcode == :halt and slot == issuer } else { opcode == :spawn }
     }
@@ -77,7 +77,7 @@ spec fn Core.marks_new_threads(self, before: Core, issuer: Slot, opcode: Opcode)
 
 // No thread is moved by another's instruction, so one that's served goes on from where it waited,
 // and never repeats its access. Only a produce writes to another's register, as has_delivered says.
-spec fn Core.keeps_others(self, before: Core, issuer: Slot, opcode: Opcode) -> Bool {
+spec fn Core.moves_no_other_thread(self, before: Core, issuer: Slot, opcode: Opcode) -> Bool {
   every slot in 0..slot_count {
     if slot != issuer and not before.free_slots.has(slot) {
       @threads[slot].pc == before.threads[slot].pc
@@ -88,7 +88,7 @@ spec fn Core.keeps_others(self, before: Core, issuer: Slot, opcode: Opcode) -> B
 
 // A wait is dated by the cycle in which it began. A thread is only served if it arrived before all
 // that still wait for the same thing.
-spec fn Core.keeps_order(self, before: Core) -> Bool {
+spec fn Core.serves_in_order(self, before: Core) -> Bool {
   every slot in 0..slot_count {
     if @threads[slot].waiting is some(waiter) {
       is_dated = if before.threads[slot].waiting is some(was) {
@@ -130,7 +130,7 @@ spec fn Core.has_delivered(self, before: Core, address: u32) -> Bool {
   every slot in 0..slot_count {
     if added is some(delivery) and delivery.consumer == slot {
       @scheduler.is_active(slot)
-        and @code.get(@threads[slot].pc - 1) is some(consume)
+        and @executing(slot) is some(consume)
         and consume.opcode == :consume
         and @threads[slot].has_written(before.threads[slot], consume.d, delivery.value)
     } else {
@@ -177,7 +177,7 @@ spec fn Core.has_spawned(self, before: Core, parent: Slot, entry: u32) -> Bool {
 spec fn Core.has_halted(self, before: Core, slot: Slot) -> Bool {
   parent = before.spawners.order.first() else return @free_slots.has(slot)
   @spawners.order == before.spawners.order[1..]
-    and before.code.get(before.threads[parent].pc - 1) is some(spawn)
+    and before.executing(parent) is some(spawn)
     and @has_started(before, parent, slot, spawn.immediate)
 }
 

@@ -39,8 +39,7 @@ spec fn Core.is_issuing(self, slot: Slot) -> Bool {
 
 // The same, once the thread has fetched an instruction with this opcode.
 spec fn Core.is_executing(self, slot: Slot, opcode: Opcode) -> Bool {
-  pc = @threads[slot].pc
-  @is_issuing(slot) and 0 < pc <= @code.size and @code[pc - 1].opcode == opcode
+  @is_issuing(slot) and @executing(slot)?.opcode == opcode
 }
 
 // The core once that instruction has taken effect, or has joined a queue.
@@ -55,6 +54,9 @@ spec fn Core.has_executed(self, before: Core) -> Bool {
       @threads[slot].usage.issued == before.threads[slot].usage.issued
     }
 }
+
+// The instruction that a thread is executing or waiting in, which its pc has already moved past.
+spec fn Core.executing(self, slot: Slot) -> Instruction? { @code.get(@threads[slot].pc - 1) }
 
 spec fn Core.parts_agree(self, issuing: Slot?) -> Bool {
   is_runnable(@code)
@@ -208,7 +210,7 @@ proof fn front_was_served(before: Core, after: Core, address: u32, front: Slot) 
   require after.ends_only_wait_of(front, before)
   claim after.word_queues_agree()
   claim after.queues_are_ordered()
-  claim after.keeps_order(before)
+  claim after.serves_in_order(before)
 
   prove every other in 0..after.memory.size() {
     every slot in after.memory.waiters(other) { slot != front }
