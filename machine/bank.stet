@@ -27,6 +27,13 @@ pub data BankUsage {
   stalled: i128 = 0,
 }
 
+// An instruction makes at most one access of its own, and one for a waiter that it serves.
+pub const max_accesses_per_cycle = 2
+
+// No run makes this many, since an Int counts its cycles. The proofs need such a bound to show that
+// the banks' counts can't overflow an i128.
+pub const max_accesses: i128 = max_accesses_per_cycle * (1 << 63)
+
 // When an access reached its bank, and when it started.
 pub spec data Visit { arrival: Int, start: Int }
 
@@ -51,7 +58,7 @@ pub fn Bank.new(busy_time: BusyTime) -> Bank { Bank { busy_time } }
 // Takes an access that arrives in this cycle, and returns the cycle in which it starts.
 internal fn Bank.admit(edit self, arrival: Int) -> Cycle {
   proved require @last_arrival() <= arrival, @free_at - arrival <= max_stall
-  proved require @visits.size < 1 << 64
+  proved require @visits.size < max_accesses
   claim never panics
   claim result == max(old @free_at, arrival)
   claim @visits == old @visits + [Visit { arrival, start: result }]
@@ -129,7 +136,7 @@ spec fn is_working(visits: [Visit], busy_time: Int, cycle: Int) -> Bool {
 spec fn Bank.counts_fit(self) -> Bool {
   idle = @free_at - @accesses * @busy_time
   @accesses == @visits.size
-    and @accesses <= 1 << 64
+    and @accesses <= max_accesses
     and 0 <= @stalled <= @accesses * max_stall
     and 0 <= idle <= @last_arrival()
     and @free_at - @busy_time - @last_arrival() <= max_stall

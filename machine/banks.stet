@@ -1,6 +1,6 @@
 // The banks of all the regions, which decide how long a thread's access takes.
 
-import ./bank { Bank, Cycle, Visit }
+import ./bank { Bank, Cycle, Visit, max_accesses }
 import ./region { Region }
 import ./report { RegionUsage }
 import ./scheduler { Delay }
@@ -48,7 +48,8 @@ pub fn Banks.region_of(self, address: u32) -> Size? {
 // Sends an access to its word's bank, and returns the number of cycles until its thread is ready.
 internal fn Banks.access(edit self, index: Size, slot: Slot, address: u32, cycle: Int) -> Delay {
   proved require region_at(@regions, address) == index
-  proved require @last_arrival() <= cycle, @last_start(slot) <= cycle, @accesses.size < 1 << 64
+  proved require @last_arrival() <= cycle, @last_start(slot) <= cycle
+  proved require @accesses.size < max_accesses
   claim never panics
   claim @regions == old @regions
   claim @accesses == old @accesses + [@latest_access(slot, address, cycle)]

@@ -9,6 +9,7 @@
 // The claims here use terms that this module's parts define. Those have no code that runs.
 
 import ../program/format { Instruction, Opcode, Program, Register, is_runnable, register_count }
+import ./bank { max_accesses, max_accesses_per_cycle }
 import ./banks { Banks, lists_regions, region_at }
 import ./config { Config, longest_run }
 import ./memory { Memory }

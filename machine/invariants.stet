@@ -25,7 +25,7 @@ spec fn Core.is_at_start(self, code: [Instruction], input: [u32], config: Config
 // The core between instructions, when that many cycles have had their chance to issue one.
 spec fn Core.is_sound(self, cycles: Int) -> Bool {
   @parts_agree(none)
-    and @banks.accesses.size <= 2 * cycles
+    and @banks.accesses.size <= max_accesses_per_cycle * cycles
     and every thread in @threads { thread.counts_fit(cycles) }
 }
 
@@ -33,7 +33,7 @@ spec fn Core.is_sound(self, cycles: Int) -> Bool {
 spec fn Core.is_issuing(self, slot: Slot) -> Bool {
   @parts_agree(slot)
     and 0 <= @cycle < longest_run
-    and @banks.accesses.size <= 2 * @cycle
+    and @banks.accesses.size <= max_accesses_per_cycle * @cycle
     and every thread in @threads { thread.counts_fit(@cycle) }
 }
 
@@ -146,7 +146,7 @@ spec fn Core.can_access(self, slot: Slot) -> Bool {
   not @scheduler.is_active(slot)
     and not @is_stalled(slot)
     and @banks.last_arrival() <= @cycle
-    and @banks.accesses.size < 1 << 64
+    and @banks.accesses.size < max_accesses
 }
 
 spec fn Core.fits_config(self) -> Bool {
