@@ -37,15 +37,15 @@ test "a program that a thread could leave is refused" {
   expect decode(halt + [opcode, 0, 0, 0, 3, 0, 0, 0] + halt) fails :target_outside_program(1)
 }
 
-fn complaint(bytes: [u8]) -> Text {
+fn verdict(bytes: [u8]) -> Text {
   _ = decode(bytes) catch e { return "{e}" }
   "accepted"
 }
 
 test "a refusal says why" {
-  expect complaint([0]) == "the program's size isn't a multiple of 8 bytes"
-  expect complaint(halt + [255, 0, 0, 0, 0, 0, 0, 0]) == "instruction 1 has an unknown opcode"
-  expect complaint(halt + [0, 16, 0, 0, 0, 0, 0, 0]) == "instruction 1 names a register above r15"
-  expect complaint([10, 0, 0, 0, 0, 0, 0, 1]) == "instruction 0 has a target outside the program"
-  expect complaint([]) == "the program doesn't end with a halt or a jump"
+  expect verdict([0]) == "the program's size isn't a multiple of 8 bytes"
+  expect verdict(halt + [255, 0, 0, 0, 0, 0, 0, 0]) == "instruction 1 has an unknown opcode"
+  expect verdict(halt + [0, 16, 0, 0, 0, 0, 0, 0]) == "instruction 1 names a register above r15"
+  expect verdict([10, 0, 0, 0, 0, 0, 0, 1]) == "instruction 0 has a target outside the program"
+  expect verdict([]) == "the program doesn't end with a halt or a jump"
 }
