@@ -39,44 +39,42 @@ pub InvalidLine is Shown {
 }
 
 // Each label's instruction number.
-type Labels = Map<Text, u32>
+type Labels = Map<Str, u32>
+
+// A label can be used before it's defined, so a first pass finds them all. It leaves the statements
+// and the labels at fault as entries, in the order of the text.
+type Outline { labels: Labels = Labels(), entries: List<Entry> = [] }
+
+type Entry { line: Int, kind: EntryKind, text: Str }
+type EntryKind = statement | bad_label | repeated_label
 
 pub fn assemble(source: Str) -> List<u8> fails InvalidLine {
-  // A CR that's left in a line may have been meant to end it, so no line can be trusted.
   lines = source.lines()
+  check_line_endings(lines)
+  format.encode(parse_entries(outline_of(lines)))
+}
+
+// A CR that's left in a line may have been meant to end it, so no line can be trusted.
+fn check_line_endings(lines: [Str]) fails InvalidLine {
   if lines.find_where(text => text.has('\r')) is some(index) {
     fail InvalidLine { line: index + 1, problem: :lone_carriage_return }
   }
+}
 
-  // Labels are collected first, since one can be used before it's defined. A mistake in one is
-  // held back until the statements above it have been checked, and those may use any line's label.
-  var labels = Labels(), statements = List<(Int, Str)>()
-  var label_mistake: InvalidLine? = none
+fn outline_of(lines: [Str]) -> Outline {
+  var outline = Outline {}, pc = 0
+  outline.entries.reserve(lines.size)
   for index, text in lines {
     line = index + 1
     (label, statement) = split_line(text)
-    if label is some(name) {
-      if label_mistake is none and label_problem(name, labels) is some(problem) {
-        label_mistake = InvalidLine { line, problem }
-      }
-
-      labels[name] = u32(statements.size)
+    if label is some(name) { outline.define(name, line, u32(pc)) }
+    if not statement.is_empty() {
+      outline.entries.push(Entry { line, kind: :statement, text: statement })
+      pc += 1
     }
-
-    if label_mistake is none and not statement.is_empty() { statements.push((line, statement)) }
   }
 
-  var code = List<Instruction>()
-  for (line, statement) in statements {
-    instruction = parse_statement(statement, labels) catch problem {
-      fail InvalidLine { line, problem }
-    }
-
-    code.push(instruction)
-  }
-
-  if label_mistake is some(mistake) { fail mistake }
-  format.encode(code)
+  outline
 }
 
 // Returns a line's label and its statement, without the comment.
@@ -86,12 +84,41 @@ fn split_line(text: Str) -> (Str?, Str) {
   if after is some(statement) { (before.trim(), statement.trim()) } else { (none, before.trim()) }
 }
 
-fn label_problem(name: Str, earlier: Labels) -> Problem? {
-  if name.is_empty() or not name.bytes.all(c => c.is_letter() or c.is_digit() or c == '_') {
-    return :bad_label(name)
+// Even a bad label is defined, so that a line above it isn't blamed for using it. One that's
+// repeated has no one right number, and is left with its last.
+fn Outline.define(edit self, name: Str, line: Int, pc: u32) {
+  from name
+
+  if not is_label(name) { @entries.push(Entry { line, kind: :bad_label, text: name }) }
+  if @labels.put(name, pc) is not none {
+    @entries.push(Entry { line, kind: :repeated_label, text: name })
+  }
+}
+
+fn is_label(name: Str) -> Bool {
+  not name.is_empty() and name.bytes.all(c => c.is_letter() or c.is_digit() or c == '_')
+}
+
+// This goes from the top, so the mistake that it fails with is the earliest.
+fn parse_entries(outline: Outline) -> List<Instruction> fails InvalidLine {
+  var code = List<Instruction>()
+  for entry in outline.entries {
+    instruction = parse_entry(entry, outline.labels) catch problem {
+      fail InvalidLine { line: entry.line, problem }
+    }
+
+    code.push(instruction)
   }
 
-  if earlier.has(name) { :repeated_label(name) } else { none }
+  code
+}
+
+fn parse_entry(entry: Entry, labels: Labels) -> Instruction fails Problem {
+  match entry.kind {
+    :statement => parse_statement(entry.text, labels)
+    :bad_label => fail :bad_label(entry.text)
+    :repeated_label => fail :repeated_label(entry.text)
+  }
 }
 
 fn parse_statement(statement: Str, labels: Labels) -> Instruction fails Problem {
@@ -127,11 +154,10 @@ fn parse_address(text: Str) -> (Register, u32) fails Problem {
   parse_sum(inside.trim())
 }
 
-// Reads "r1 + 5", "r1" or "5". A missing register is r0, which always holds 0.
+// Reads "r1 + 5", "r1" or "5". A missing register is r0, which always holds 0. A subtraction is
+// refused first, since it would otherwise be taken for a bad register.
 fn parse_sum(text: Str) -> (Register, u32) fails Problem {
-  if text.cut('-') is (start, some(_)) and register_named(start.trim()) is not none {
-    fail :subtraction(text)
-  }
+  if is_subtraction(text) { fail :subtraction(text) }
 
   (before, after) = text.cut('+')
   if after is some(number) {
@@ -139,6 +165,11 @@ fn parse_sum(text: Str) -> (Register, u32) fails Problem {
   }
 
   if text.starts_with("r") { (parse_register(text), 0) } else { (0, parse_number(text)) }
+}
+
+// Whether the text starts with a register and a minus sign, whatever follows.
+fn is_subtraction(text: Str) -> Bool {
+  text.cut('-') is (start, some(_)) and register_named(start.trim()) is not none
 }
 
 fn parse_register(text: Str) -> Register fails Problem {
