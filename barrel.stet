@@ -4,25 +4,24 @@
 
 pub module
 
-import ./machine/bank
 import ./machine/config as settings
 import ./machine/core
 import ./machine/memory
 import ./machine/region
 import ./machine/report
-import ./machine/scheduler
 import ./machine/slots
+import ./machine/timing
 import ./program/assembler
 import ./program/format
 
 pub type Config = settings.Config
-pub type Latency = scheduler.Latency
+pub type Latency = timing.Latency
 pub type SlotCount = settings.SlotCount
 pub type WordCount = settings.WordCount
 pub type Region = region.Region
 pub type BankCount = region.BankCount
 pub type Stripe = region.Stripe
-pub type BusyTime = bank.BusyTime
+pub type BusyTime = timing.BusyTime
 
 pub type Report = report.Report
 pub type Output = report.Output
@@ -30,7 +29,7 @@ pub type Issue = report.Issue
 pub type Slot = slots.Slot
 pub type SlotUsage = report.SlotUsage
 pub type RegionUsage = report.RegionUsage
-pub type BankUsage = bank.BankUsage
+pub type BankUsage = report.BankUsage
 pub type Word = memory.Word
 
 pub type InvalidLine = assembler.InvalidLine

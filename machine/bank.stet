@@ -3,29 +3,11 @@
 // Nothing can overtake an access, so its start is known as soon as it arrives. A bank therefore
 // needs no queue, and costs nothing between accesses.
 
-import ./slots { slot_count }
-
-const max_busy_time = 1024
-
-// A thread has one access at a time, so an access is never behind more than slot_count others.
-pub const max_stall = slot_count * max_busy_time
-
-// The number of cycles from the start of one access to the earliest start of the next.
-pub type BusyTime = Int where 0 <= it <= max_busy_time
+import ./report { BankUsage }
+import ./timing { BusyTime, max_stall }
 
 // A bank's work may be booked past the last cycle that an Int can count.
 pub type Cycle = i128
-
-// Only the cycles within the run are counted. Many threads add to accesses and stalled at once, so
-// those can outgrow the run's cycles, and an Int.
-pub data BankUsage {
-  // How many accesses reached the bank, whether or not they started.
-  accesses: i128 = 0,
-  // How many cycles it spent working on them.
-  busy: Int = 0,
-  // How many cycles they spent waiting to start, added up.
-  stalled: i128 = 0,
-}
 
 // An instruction makes at most one access of its own, and one for a waiter that it serves.
 pub const max_accesses_per_cycle = 2

@@ -1,10 +1,9 @@
 // The settings of a run, and the terms in which claims say that a run keeps to them.
 
-import ./banks { lists_regions, longest_delay }
 import ./region { Region }
-import ./report { Report, Unfinished }
-import ./scheduler { Delay, Latency }
+import ./report { Report, Unfinished, lists_regions }
 import ./slots { Slot, slot_count }
+import ./timing { Delay, Latency }
 
 pub type SlotCount = Int where 1 <= it <= slot_count
 
@@ -37,7 +36,7 @@ internal fn Config.longest_delay(self) -> Delay {
   claim @is_timed_within(result)
 
   var longest: Delay = max(@pipeline_latency, @memory_latency)
-  for region in @regions { longest = max(longest, longest_delay(region)) }
+  for region in @regions { longest = max(longest, region.longest_delay()) }
 
   longest
 }
@@ -49,7 +48,7 @@ internal const longest_run = Int.max_value() - 1
 // Whether no instruction can be in flight for longer than this.
 internal spec fn Config.is_timed_within(self, delay: Int) -> Bool {
   delay >= max(@pipeline_latency, @memory_latency)
-    and every region in @regions { delay >= longest_delay(region) }
+    and every region in @regions { delay >= region.longest_delay() }
 }
 
 internal spec fn Config.cycle_limit(self) -> Int { @max_cycles else longest_run }

@@ -10,12 +10,13 @@
 
 import ../program/format { Instruction, Opcode, Program, Register, is_runnable, register_count }
 import ./bank { max_accesses, max_accesses_per_cycle }
-import ./banks { Banks, lists_regions, region_at }
 import ./config { Config, longest_run }
 import ./memory { Memory }
 import ./queue { Links, Queue }
+import ./region_banks { Banks, region_at }
 import ./report {
   BadAddress, Cause, Issue, Need, Output, Report, SlotUsage, TooManyOutputs, Unfinished, Waiter,
+  lists_regions,
 }
 import ./scheduler { Scheduler }
 import ./slots { Slot, SlotSet, slot_count }

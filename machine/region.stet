@@ -3,8 +3,7 @@
 // These settings come from outside, so every index and sum here has to be proved safe.
 must not panic
 
-import ./bank { BusyTime }
-import ./scheduler { Latency }
+import ./timing { BusyTime, Delay, Latency, longest_stall }
 
 pub const max_regions = 16
 
@@ -31,6 +30,9 @@ pub fn Region.bank_of(self, address: u32) -> Size {
 
   (address - @start) / @stripe % @banks
 }
+
+// No access to this region takes longer.
+internal fn Region.longest_delay(self) -> Delay { longest_stall(@busy_time) + @latency }
 
 // The index is the region's place in the list, counting from 0.
 pub data InvalidRegion { index: Size, fault: RegionFault }

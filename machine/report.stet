@@ -1,6 +1,5 @@
 // What a run gives back: its results, its slot usage, and why it stopped if it didn't finish.
 
-import ./bank { BankUsage }
 import ./memory { Word }
 import ./region { Region }
 import ./slots { Slot }
@@ -35,6 +34,24 @@ pub data SlotUsage {
 }
 
 pub data RegionUsage { region: Region, banks: List<BankUsage> }
+
+// Only the cycles within the run are counted. Many threads add to accesses and stalled at once, so
+// those can outgrow the run's cycles, and an Int.
+pub data BankUsage {
+  // How many accesses reached the bank, whether or not they started.
+  accesses: i128 = 0,
+  // How many cycles it spent working on them.
+  busy: Int = 0,
+  // How many cycles they spent waiting to start, added up.
+  stalled: i128 = 0,
+}
+
+// Whether these are the usages of just these regions, in order, each with its number of banks.
+pub spec fn lists_regions(usages: [RegionUsage], regions: [Region]) -> Bool {
+  usages.size == regions.size and every index, usage in usages {
+    usage.region == regions[index] and usage.banks.size == regions[index].banks
+  }
+}
 
 // The emitted values alone.
 pub fn Report.results(self) -> List<u32> { @outputs.map(output => output.value) }

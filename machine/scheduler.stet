@@ -3,22 +3,12 @@
 // A thread that's waiting on a word, or for a free slot, isn't here at all. It comes back through
 // launch when it's served, so waiting costs nothing. One that's stalled at a bank is in flight.
 
-import ./bank { max_stall }
 import ./lane { Lane }
 import ./slots { Slot, SlotSet, distance, slot_count }
 import ./timeline {
   Turn, has_issued_since, has_no_overlap, is_busy, is_clear_by, is_fair, turn_count, unused,
 }
-
-// This keeps the wheel within 1 MB, or about 3 MB with the longest stall.
-const max_latency = 65_535
-
-// The number of cycles from an instruction's issue to the earliest issue of the thread's next one,
-// unless it stalls. It's at least 2, so that no thread issues twice in a row.
-pub type Latency = Int where 2 <= it <= max_latency
-
-// A latency, together with any stall at a bank that comes before it.
-pub type Delay = Int where 2 <= it <= max_stall + max_latency
+import ./timing { Delay }
 
 pub type Scheduler {
   ready: SlotSet,

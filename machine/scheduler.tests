@@ -1,3 +1,5 @@
+import ./timing { Latency }
+
 // Runs for some cycles, and relaunches each thread that issues.
 fn Scheduler.issues(edit self, cycles: Int, latency: Latency) -> List<Slot?> {
   var issues = List<Slot?>()

@@ -2,9 +2,9 @@
 
 import ./bank { Bank, Cycle, Visit, max_accesses }
 import ./region { Region }
-import ./report { RegionUsage }
-import ./scheduler { Delay }
+import ./report { RegionUsage, lists_regions }
 import ./slots { Slot, slot_count }
+import ./timing { Delay, longest_stall }
 
 pub spec data Access { slot: Slot, address: u32, visit: Visit }
 
@@ -54,7 +54,7 @@ internal fn Banks.access(edit self, index: Size, slot: Slot, address: u32, cycle
   claim @regions == old @regions
   claim @accesses == old @accesses + [@latest_access(slot, address, cycle)]
   claim @last_start(slot) >= cycle and cycle + result == @last_start(slot) + @regions[index].latency
-  claim result <= longest_delay(@regions[index])
+  claim result <= @regions[index].longest_delay()
   claim every other in 0..slot_count {
     other == slot or @last_start(other) == (old self).last_start(other)
   }
@@ -91,10 +91,6 @@ internal fn Banks.stalled(self, slot: Slot, cycles: Int) -> Int {
   Int(stalls.total - max(stalls.last_start - cycles, 0))
 }
 
-// No access to this region takes longer. A thread has only one access at a time, so there are never
-// more than slot_count stalled at a bank.
-pub fn longest_delay(region: Region) -> Delay { slot_count * region.busy_time + region.latency }
-
 pub spec fn Banks.last_arrival(self) -> Int { @accesses.last()?.visit.arrival else 0 }
 
 // The cycle in which this slot's latest access starts, or 0 if it has made none.
@@ -102,12 +98,6 @@ pub spec fn Banks.last_start(self, slot: Slot) -> Int { @by_slot[slot].last_star
 
 pub spec fn Banks.latest_access(self, slot: Slot, address: u32, arrival: Int) -> Access {
   Access { slot, address, visit: Visit { arrival, start: @last_start(slot) } }
-}
-
-pub spec fn lists_regions(usages: [RegionUsage], regions: [Region]) -> Bool {
-  usages.size == regions.size and every index, usage in usages {
-    usage.region == regions[index] and usage.banks.size == regions[index].banks
-  }
 }
 
 pub spec fn region_at(regions: [Region], address: u32) -> Int? {
@@ -173,7 +163,7 @@ spec fn stalled_count(by_slot: [Stalls], cycle: Int) -> Int {
 proof fn line_is_short(bank: Bank, by_slot: [Stalls], now: Int, slot: Slot, cycle: Int) {
   require by_slot.size == slot_count, by_slot[slot].last_start <= cycle
   require has_short_line(bank, by_slot, now), now <= cycle
-  claim bank.free_at - cycle <= slot_count * bank.busy_time
+  claim bank.free_at - cycle <= longest_stall(bank.busy_time)
 
   prove stalled_count(by_slot, cycle) < slot_count
 }
