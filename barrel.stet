@@ -11,6 +11,7 @@ import ./machine/region
 import ./machine/report
 import ./machine/slots
 import ./machine/timing
+import ./machine/usage
 import ./program/assembler
 import ./program/format
 
@@ -27,9 +28,9 @@ pub type Report = report.Report
 pub type Output = report.Output
 pub type Issue = report.Issue
 pub type Slot = slots.Slot
-pub type SlotUsage = report.SlotUsage
-pub type RegionUsage = report.RegionUsage
-pub type BankUsage = report.BankUsage
+pub type SlotUsage = usage.SlotUsage
+pub type RegionUsage = usage.RegionUsage
+pub type BankUsage = usage.BankUsage
 pub type Word = memory.Word
 
 pub type InvalidLine = assembler.InvalidLine

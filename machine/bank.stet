@@ -3,8 +3,10 @@
 // Nothing can overtake an access, so its start is known as soon as it arrives. A bank therefore
 // needs no queue, and costs nothing between accesses.
 
-import ./report { BankUsage }
+must not panic
+
 import ./timing { BusyTime, max_stall }
+import ./usage { BankUsage }
 
 // A bank's work may be booked past the last cycle that an Int can count.
 pub type Cycle = i128

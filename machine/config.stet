@@ -1,9 +1,10 @@
 // The settings of a run, and the terms in which claims say that a run keeps to them.
 
 import ./region { Region }
-import ./report { Report, Unfinished, lists_regions }
+import ./report { Report, Unfinished }
 import ./slots { Slot, slot_count }
 import ./timing { Delay, Latency }
+import ./usage { lists_regions }
 
 pub type SlotCount = Int where 1 <= it <= slot_count
 

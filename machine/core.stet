@@ -15,12 +15,12 @@ import ./memory { Memory }
 import ./queue { Links, Queue }
 import ./region_banks { Banks, region_at }
 import ./report {
-  BadAddress, Cause, Issue, Need, Output, Report, SlotUsage, TooManyOutputs, Unfinished, Waiter,
-  lists_regions,
+  BadAddress, Cause, Issue, Need, Output, Report, TooManyOutputs, Unfinished, Waiter,
 }
 import ./scheduler { Scheduler }
 import ./slots { Slot, SlotSet, slot_count }
 import ./timeline { turn_count }
+import ./usage { SlotUsage, lists_regions }
 
 part effects, endings, invariants
 

@@ -2,9 +2,9 @@
 
 import ./bank { Bank, Cycle, Visit, max_accesses }
 import ./region { Region }
-import ./report { RegionUsage, lists_regions }
 import ./slots { Slot, slot_count }
 import ./timing { Delay, longest_stall }
+import ./usage { RegionUsage, lists_regions }
 
 pub spec data Access { slot: Slot, address: u32, visit: Visit }
 

@@ -1,8 +1,8 @@
 // What a run gives back: its results, its slot usage, and why it stopped if it didn't finish.
 
 import ./memory { Word }
-import ./region { Region }
 import ./slots { Slot }
+import ./usage { BankUsage, RegionUsage, SlotUsage }
 
 pub data Report {
   // What the threads emitted, in order.
@@ -21,37 +21,6 @@ pub data Output { cycle: Int, slot: Slot, value: u32 }
 
 // One line of a trace: in this cycle, the thread in this slot issued the instruction numbered pc.
 pub data Issue { cycle: Int, slot: Slot, pc: Size }
-
-pub data SlotUsage {
-  // How many threads have lived in this slot.
-  threads: Int = 0,
-  // How many instructions they issued.
-  issued: Int = 0,
-  // How many cycles they spent queued on a word or for a free slot.
-  waited: Int = 0,
-  // How many cycles their accesses spent waiting for a busy bank.
-  stalled: Int = 0,
-}
-
-pub data RegionUsage { region: Region, banks: List<BankUsage> }
-
-// Only the cycles within the run are counted. Many threads add to accesses and stalled at once, so
-// those can outgrow the run's cycles, and an Int.
-pub data BankUsage {
-  // How many accesses reached the bank, whether or not they started.
-  accesses: i128 = 0,
-  // How many cycles it spent working on them.
-  busy: Int = 0,
-  // How many cycles they spent waiting to start, added up.
-  stalled: i128 = 0,
-}
-
-// Whether these are the usages of just these regions, in order, each with its number of banks.
-pub spec fn lists_regions(usages: [RegionUsage], regions: [Region]) -> Bool {
-  usages.size == regions.size and every index, usage in usages {
-    usage.region == regions[index] and usage.banks.size == regions[index].banks
-  }
-}
 
 // The emitted values alone.
 pub fn Report.results(self) -> List<u32> { @outputs.map(output => output.value) }

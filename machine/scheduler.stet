@@ -3,6 +3,8 @@
 // A thread that's waiting on a word, or for a free slot, isn't here at all. It comes back through
 // launch when it's served, so waiting costs nothing. One that's stalled at a bank is in flight.
 
+must not panic
+
 import ./lane { Lane }
 import ./slots { Slot, SlotSet, distance, slot_count }
 import ./timeline {
