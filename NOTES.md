@@ -25,9 +25,11 @@ None.
 - A region with several faults is refused for the first of these: it has no words, it reaches past memory, it overlaps an earlier one, it's the seventeenth.
 - A bank whose `busy_time` is 0 works in no cycle, so an instruction's access and that of the waiter it serves both start at once.
 - A region may have more banks than its words can reach. The report lists them all.
+- Regions take about 110 bytes of the host's memory for each bank, counting the report, and 16 for each cycle of the longest possible delay, which is a region's `latency` plus 128 times its `busy_time`. How many words they cover makes no difference.
 - Rule 5 is about threads, so a new thread in the express slot is never held back for the issues of the one before it.
 - In a run of no cycles, a bank's utilization is 0.
-- A field that an opcode doesn't use is ignored, but a register number above 15 is always refused.
-- Assembly is case-sensitive.
+- A field that an opcode doesn't use is ignored, but a register number above 15 is refused even there.
+- On one line, a mistake in the label is reported ahead of one in the instruction. Of several lone CRs, the first is reported.
+- Using a label is no mistake if any line has that label, even a line that's refused.
 - A value or an address that starts with a register and a minus sign is refused as a subtraction, whatever follows. But an address without its square brackets is refused for that first.
 - `assemble` doesn't check how a program ends, or that a label has an instruction after it. Those are left to `run`.
