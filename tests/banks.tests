@@ -82,7 +82,7 @@ test "a produce's access comes before that of the consume that it serves" {
 test "with no busy time a served access starts at once, and a report lists banks with no words" {
   source = "spawn b\nmove r1, 7\nproduce r1, [0]\nhalt\nb: consume r2, [0]\nemit r2\nhalt"
   region = Region { start: 0, words: 1, latency: 20, banks: 3, busy_time: 0 }
-  run = traced(source, config: Config { regions: [region] })
+  run = traced(source, config: Config { max_cycles: 1000, regions: [region] })
   expect run.issue_cycles(0) == [0, 5, 9, 30] and run.issue_cycles(1) == [4, 29, 33]
   expect run.report.results() == [7] and run.report.cycles == 34
   expect banks(run.report) == [(2, 0, 0), unused, unused]
@@ -126,7 +126,7 @@ test "a run that's out of cycles counts only those that it had" {
 test "a run that stops at a bad address counts only the part of a stall that it had" {
   source = "spawn b\nload r1, [0]\nhalt\nb: store r0, [0]\nemit 1\nload r1, [65536]\nhalt"
   region = Region { start: 0, words: 1, latency: 2, busy_time: 50 }
-  stop = unfinished(source, config: Config { regions: [region] })
+  stop = unfinished(source, config: Config { max_cycles: 1000, regions: [region] })
   expect stop.cause == :bad_address(BadAddress { slot: 1, pc: 5, address: 65_536 })
   expect stop.report.cycles == 11 and stop.report.results() == [1]
   expect stop.report.slots[0].stalled == 6

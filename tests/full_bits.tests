@@ -26,7 +26,7 @@ test "a consumer waits without issuing, and resumes one memory latency after it'
 
 test "a consume into r0 that had to wait takes the value, and r0 stays 0" {
   source = "spawn b\nmove r1, 7\nproduce r1, [0]\nhalt\nb: consume r0, [0]\nemit r0\nhalt"
-  report = finished(source, config: Config {})
+  report = finished(source, config: Config { max_cycles: 1000 })
   expect report.results() == [0] and report.cycles == 114
   expect report.slots[1].waited == 5
   expect report.memory[0] == Word { value: 7, is_full: false }

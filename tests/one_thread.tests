@@ -67,7 +67,7 @@ test "an address outside memory stops the run, and keeps its results" {
 }
 
 test "a machine may have no memory" {
-  report = finished("emit 7\nhalt", config: Config { memory_words: 0 })
+  report = finished("emit 7\nhalt", config: Config { memory_words: 0, max_cycles: 1000 })
   expect report.results() == [7] and report.cycles == 5
   expect report.memory.is_empty()
 }
@@ -128,6 +128,7 @@ test "a program that mixes CR LF with LF runs whole" {
 }
 
 test "a label may be named like a register or an instruction" {
-  report = finished("jump r1\nhalt: halt\nr1: emit 5\njump halt", config: Config {})
+  report =
+    finished("jump r1\nhalt: halt\nr1: emit 5\njump halt", config: Config { max_cycles: 1000 })
   expect report.results() == [5] and report.cycles == 13
 }

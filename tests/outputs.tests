@@ -65,7 +65,7 @@ test "the limit counts all the threads together" {
 
 test "the express thread's emit goes first, so it's the other that passes the limit" {
   source = "spawn b\nemit 1\nhalt\nb: emit 2\nhalt"
-  stop = unfinished(source, config: Config { max_outputs: 1, express_slot: 0 })
+  stop = unfinished(source, config: Config { max_outputs: 1, express_slot: 0, max_cycles: 1000 })
   expect stop.cause == :too_many_outputs(TooManyOutputs { slot: 1, pc: 3 })
   expect stop.report.cycles == 6 and stop.report.results() == [1]
 }
